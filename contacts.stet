@@ -6,6 +6,8 @@ pub module
 must only panic explicitly
 
 import ./contact
+import ./contact_csv { read_contacts }
+import ./contact_table { ContactTable }
 
 pub type Volume = contact.Volume
 
@@ -13,3 +15,50 @@ pub type Node = contact.Node
 pub type Pair = contact.Pair
 pub type Contact = contact.Contact
 pub type ContactError = contact.ContactError
+pub type ReadError = contact_csv.ReadError
+
+// What's known of a network: the passes that were seen, and the future contacts that an operator
+// has confirmed.
+pub type Network { observed: ContactTable, confirmed: ContactTable }
+
+pub fn Network.new() -> Network {
+  claim result.observed_contacts().is_empty() and result.confirmed_contacts().is_empty()
+
+  Network { observed: ContactTable(), confirmed: ContactTable() }
+}
+
+pub fn Network.observed_contacts(self) -> [Contact] { @observed.all() }
+
+pub fn Network.confirmed_contacts(self) -> [Contact] { @confirmed.all() }
+
+// Logs a pass that was seen. Passes may be logged in any order.
+pub fn Network.observe(edit self, take seen: Contact) {
+  claim @observed_contacts() == (old self).observed_contacts() + [old seen]
+  claim @confirmed_contacts() == (old self).confirmed_contacts()
+
+  @observed.add(seen)
+}
+
+// Records a contact that an operator has confirmed.
+pub fn Network.confirm(edit self, take promised: Contact) {
+  claim @confirmed_contacts() == (old self).confirmed_contacts() + [old promised]
+  claim @observed_contacts() == (old self).observed_contacts()
+
+  @confirmed.add(promised)
+}
+
+// Logs each row of a CSV text as a pass that was seen. If a row is bad, none is logged.
+pub fn Network.observe_csv(edit self, text: Str) fails ReadError {
+  claim if fails { identical(self, old self) }
+  claim @confirmed_contacts() == (old self).confirmed_contacts()
+
+  for seen in read_contacts(text) { @observe(seen) }
+}
+
+// Confirms each row of a CSV text. If a row is bad, none is confirmed.
+pub fn Network.confirm_csv(edit self, text: Str) fails ReadError {
+  claim if fails { identical(self, old self) }
+  claim @observed_contacts() == (old self).observed_contacts()
+
+  for promised in read_contacts(text) { @confirm(promised) }
+}

@@ -1,0 +1,27 @@
+import ./helpers { pass }
+
+const one_row = """
+  node_a,node_b,start,end,bytes
+  ground,sat,1970-01-01T00:00:10Z,1970-01-01T00:01:00Z,500
+  """
+
+test "what's observed is kept apart from what's confirmed" {
+  var network = Network()
+  network.observe(pass("a", "b", 0, 5))
+  network.observe_csv(one_row)
+  expect network.confirmed_contacts().is_empty()
+
+  network.confirm_csv(one_row)
+  network.confirm(pass("a", "b", 90, 95))
+  row = pass("ground", "sat", 10, 60, 500)
+  expect network.observed_contacts() == [pass("a", "b", 0, 5), row]
+  expect network.confirmed_contacts() == [row, pass("a", "b", 90, 95)]
+}
+
+test "a text with a bad row adds nothing" {
+  var network = Network()
+  text = "{one_row}\nground,sat,soon,later,1"
+  expect network.observe_csv(text) fails ReadError { line: 3, .. }
+  expect network.confirm_csv(text) fails ReadError { line: 3, .. }
+  expect network.observed_contacts().is_empty() and network.confirmed_contacts().is_empty()
+}
