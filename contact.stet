@@ -35,6 +35,11 @@ pub fn Pair.new(a: Str, b: Str) -> Pair fails ContactError {
   if a < b { Pair { first: a, second: b } } else { Pair { first: b, second: a } }
 }
 
+// Returns the other node, or none if this one isn't in the pair.
+pub fn Pair.peer_of(self, node: Str) -> Node? {
+  if node == @first { @second } else if node == @second { @first } else { none }
+}
+
 pub spec fn Pair.connects(self, a: Str, b: Str) -> Bool {
   (@first == a and @second == b) or (@first == b and @second == a)
 }
