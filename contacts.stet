@@ -8,6 +8,8 @@ must only panic explicitly
 import ./contact
 import ./contact_csv { read_contacts }
 import ./contact_table { ContactTable }
+import ./hop
+import ./routing { Candidate, earliest_route }
 
 pub type Volume = contact.Volume
 
@@ -16,6 +18,11 @@ pub type Pair = contact.Pair
 pub type Contact = contact.Contact
 pub type ContactError = contact.ContactError
 pub type ReadError = contact_csv.ReadError
+pub type BundleSize = hop.BundleSize
+pub type Bundle = hop.Bundle
+pub type Basis = hop.Basis
+pub type Hop = hop.Hop
+pub type Route = routing.Route
 
 // What's known of a network: the passes that were seen, and the future contacts that an operator
 // has confirmed.
@@ -61,4 +68,24 @@ pub fn Network.confirm_csv(edit self, text: Str) fails ReadError {
   claim @observed_contacts() == (old self).observed_contacts()
 
   for promised in read_contacts(text) { @confirm(promised) }
+}
+
+// Returns the route over confirmed contacts on which the bundle arrives soonest, or none if there
+// isn't one. It reserves nothing, so two bundles may be given the same part of a contact.
+pub fn Network.route(self, bundle: Bundle) -> Route? {
+  claim if result is some(route) { route.is_in_time_order(bundle) and route.delivers(bundle) }
+  claim if result is some(route) {
+    every leg in route.hops {
+      leg.basis == :confirmed and @confirmed_contacts().has(leg.contact)
+    }
+  }
+
+  earliest_route(candidates_for(bundle, @confirmed_contacts(), :confirmed), bundle)
+}
+
+// Contacts that are already over are left out, since a network keeps them all.
+fn candidates_for(bundle: Bundle, contacts: [Contact], basis: Basis) -> List<Candidate> {
+  claim every candidate in result { candidate.basis == basis and contacts.has(candidate.contact) }
+
+  contacts.filter(each => each.end > bundle.created).map(each => Candidate { contact: each, basis })
 }

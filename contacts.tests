@@ -1,4 +1,4 @@
-import ./helpers { pass }
+import ./helpers { at, pass }
 
 const one_row = """
   node_a,node_b,start,end,bytes
@@ -24,4 +24,19 @@ test "a text with a bad row adds nothing" {
   expect network.observe_csv(text) fails ReadError { line: 3, .. }
   expect network.confirm_csv(text) fails ReadError { line: 3, .. }
   expect network.observed_contacts().is_empty() and network.confirmed_contacts().is_empty()
+}
+
+fn bundle_to(destination: Node, created: Int) -> Bundle {
+  Bundle { source: "ground", destination, created: at(created), size: 100 }
+}
+
+test "a route uses a confirmed contact, and never one that was only observed" {
+  var network = Network()
+  network.observe(pass("ground", "sat", 0, 100))
+  expect network.route(bundle_to("sat", 0)) is none
+
+  network.confirm(pass("ground", "sat", 500, 600))
+  expect network.route(bundle_to("sat", 0))?.arrival == at(510)
+  expect network.route(bundle_to("sat", 590))?.arrival == at(600)
+  expect network.route(bundle_to("sat", 600)) is none
 }

@@ -1,0 +1,61 @@
+import ./helpers { at, pass }
+
+fn route_over(contacts: [Contact], created: Int = 0, size: Int = 100) -> Route? {
+  candidates = contacts.map(contact => Candidate { contact, basis: :confirmed })
+  earliest_route(candidates, Bundle { source: "a", destination: "z", created: at(created), size })
+}
+
+// Describes the route from a to z, with each hop's start and end in seconds.
+fn described(contacts: [Contact], created: Int = 0) -> Text {
+  route = route_over(contacts, created) else return "none"
+  route.hops.map(hop => "{hop.from}>{hop.to} {hop.start.seconds()}-{hop.end.seconds()}").join(", ")
+}
+
+test "a bundle waits at its source for as long as it takes" {
+  expect described([pass("z", "a", 9000, 9100)]) == "a>z 9000-9010"
+}
+
+test "no hop starts before the bundle is created" {
+  expect described([pass("a", "z", 0, 100)], created: 40) == "a>z 40-50"
+  expect described([pass("a", "z", 0, 100)], created: 95) == "none"
+}
+
+test "a relay sends once it has the whole bundle" {
+  expect described([pass("a", "b", 0, 100), pass("b", "z", 0, 100)]) == "a>b 0-10, b>z 10-20"
+}
+
+test "each hop starts before the previous contact ends" {
+  first = pass("a", "b", 0, 100)
+  expect described([first, pass("b", "z", 99, 199)]) == "a>b 0-10, b>z 99-109"
+  expect described([first, pass("b", "z", each(100, 150), 250)]) == "none"
+}
+
+test "a bundle that arrives just as its contact ends can't go on, but a later one can" {
+  contacts: List<Contact> = [pass("a", "b", 0, 10, 100), pass("b", "z", 0, 100)]
+  expect described(contacts) == "none"
+  expect described(contacts + [pass("a", "b", 20, 120)]) == "a>b 20-30, b>z 30-40"
+}
+
+test "the route that arrives soonest wins, however many hops it has" {
+  contacts = [pass("a", "z", 50, 150), pass("a", "b", 0, 100), pass("b", "z", 0, 100)]
+  expect described(contacts) == "a>b 0-10, b>z 10-20"
+}
+
+test "a contact that's too small is passed over" {
+  expect described([pass("a", "z", 0, 100, 99), pass("a", "z", 200, 300)]) == "a>z 200-210"
+}
+
+test "a route may return to a relay to catch a later contact" {
+  contacts = [pass("a", "b", 0, 100), pass("b", "c", 50, 550, 5000), pass("b", "z", 500, 600)]
+  expect described(contacts) == "a>b 0-10, b>c 50-60, c>b 60-70, b>z 500-510"
+}
+
+test "there's no route to or from an unknown node" {
+  expect described([]) == "none"
+  expect described([pass(each("a", "z"), "b", 0, 100)]) == "none"
+}
+
+test "a bundle that's created at its destination needs no hops" {
+  bundle = Bundle { source: "a", destination: "a", created: at(7), size: 1 }
+  expect earliest_route([], bundle) == Route { hops: [], arrival: at(7) }
+}
