@@ -9,6 +9,7 @@ import ./contact
 import ./contact_csv { read_contacts }
 import ./contact_table { ContactTable }
 import ./hop
+import ./periods { find_pattern }
 import ./routing { Candidate, earliest_route }
 
 pub type Volume = contact.Volume
@@ -23,6 +24,10 @@ pub type Bundle = hop.Bundle
 pub type Basis = hop.Basis
 pub type Hop = hop.Hop
 pub type Route = routing.Route
+pub type PassCount = periods.PassCount
+pub type Percent = periods.Percent
+pub type Steadiness = periods.Steadiness
+pub type Pattern = periods.Pattern
 
 // What's known of a network: the passes that were seen, and the future contacts that an operator
 // has confirmed.
@@ -68,6 +73,11 @@ pub fn Network.confirm_csv(edit self, text: Str) fails ReadError {
   claim @observed_contacts() == (old self).observed_contacts()
 
   for promised in read_contacts(text) { @confirm(promised) }
+}
+
+// Returns the pairs whose passes repeat with a steady period, in the order they were first logged.
+pub fn Network.patterns(self, steadiness: Steadiness = Steadiness {}) -> List<Pattern> {
+  @observed.all_pairs().filter_map(pair => find_pattern(@observed.of_pair(pair), steadiness))
 }
 
 // Returns the route over confirmed contacts on which the bundle arrives soonest, or none if there

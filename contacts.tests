@@ -40,3 +40,17 @@ test "a route uses a confirmed contact, and never one that was only observed" {
   expect network.route(bundle_to("sat", 590))?.arrival == at(600)
   expect network.route(bundle_to("sat", 600)) is none
 }
+
+test "each pair has its own period, which confirmed contacts don't affect" {
+  var network = Network()
+  for n in 0..4 {
+    network.observe(pass("ground", "sat", n * 1000, n * 1000 + 100))
+    network.observe(pass("sat", "erratic", n * n * 500, n * n * 500 + 100))
+    network.observe(pass("sat", "relay", n * 700, n * 700 + 100))
+    network.confirm(pass("sat", "booked", n * 300, n * 300 + 100))
+  }
+
+  found = network.patterns().map(pattern => (pattern.pair, pattern.period))
+  expect found == [(Pair("ground", "sat"), 1000s), (Pair("relay", "sat"), 700s)]
+  expect network.patterns(Steadiness { min_passes: 5 }).is_empty()
+}
