@@ -61,3 +61,10 @@ pub fn Contact.new(a: Str, b: Str, start: Moment, end: Moment, volume: Int) -> C
 }
 
 pub fn Contact.duration(self) -> Duration { @end - @start }
+
+// Whether both contacts link the same pair at some moment.
+pub fn Contact.overlaps(self, other: Contact) -> Bool {
+  claim result == (@pair == other.pair and max(@start, other.start) < min(@end, other.end))
+
+  @pair == other.pair and @start < other.end and other.start < @end
+}

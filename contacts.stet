@@ -9,6 +9,7 @@ import ./contact
 import ./contact_csv { read_contacts }
 import ./contact_table { ContactTable }
 import ./hop
+import ./inference { is_within_history, next_passes }
 import ./periods { find_pattern }
 import ./routing { Candidate, earliest_route }
 
@@ -28,6 +29,7 @@ pub type PassCount = periods.PassCount
 pub type Percent = periods.Percent
 pub type Steadiness = periods.Steadiness
 pub type Pattern = periods.Pattern
+pub type Inference = inference.Inference
 
 // What's known of a network: the passes that were seen, and the future contacts that an operator
 // has confirmed.
@@ -78,6 +80,32 @@ pub fn Network.confirm_csv(edit self, text: Str) fails ReadError {
 // Returns the pairs whose passes repeat with a steady period, in the order they were first logged.
 pub fn Network.patterns(self, steadiness: Steadiness = Steadiness {}) -> List<Pattern> {
   @observed.all_pairs().filter_map(pair => find_pattern(@observed.of_pair(pair), steadiness))
+}
+
+// Returns the next passes of every steady pair, in the order they start. A pass that would overlap
+// a confirmed contact of its pair is left out, since the operator knows better.
+pub restricted fn Network.inferred_contacts(
+  self,
+  options: Inference = Inference {},
+) -> List<Contact> {
+  weakens "Nobody has confirmed these contacts. They're predicted from past ones, and may not happen."
+  claim every predicted in result { is_within_history(predicted, @observed_contacts()) }
+  claim every predicted in result {
+    every promised in @confirmed_contacts() { not predicted.overlaps(promised) }
+  }
+
+  var inferred = List<Contact>()
+  for pair in @observed.all_pairs() {
+    history = @observed.of_pair(pair)
+    pattern = find_pattern(history, options.steadiness) else continue
+    booked = @confirmed.of_pair(pair)
+    for predicted in next_passes(history, pattern, options.passes_ahead) {
+      if not booked.any(promised => predicted.overlaps(promised)) { inferred.push(predicted) }
+    }
+  }
+
+  inferred.sort_by(predicted => predicted.start)
+  inferred
 }
 
 // Returns the route over confirmed contacts on which the bundle arrives soonest, or none if there

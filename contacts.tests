@@ -1,4 +1,4 @@
-import ./helpers { at, pass }
+import ./helpers { at, pass, passes_at }
 
 const one_row = """
   node_a,node_b,start,end,bytes
@@ -53,4 +53,38 @@ test "each pair has its own period, which confirmed contacts don't affect" {
   found = network.patterns().map(pattern => (pattern.pair, pattern.period))
   expect found == [(Pair("ground", "sat"), 1000s), (Pair("relay", "sat"), 700s)]
   expect network.patterns(Steadiness { min_passes: 5 }).is_empty()
+}
+
+// Returns a network in which "ground" has seen "sat" every 1000 s, and last at 3000 s.
+fn steady_network() -> Network {
+  var network = Network()
+  for seen in passes_at([0, 1000, 2000, 3000]) { network.observe(seen) }
+  network
+}
+
+test "predictions are in time order, and each pair is capped by its own history" {
+  var network = steady_network()
+  for n in 0..4 {
+    network.observe(pass("sat", "relay", n * 900, n * 900 + 20, 7))
+  }
+
+  network.observe(pass("ground", "relay", 0, 1, 1))
+
+  expect network.inferred_contacts(Inference { passes_ahead: 2 }) == [
+    pass("sat", "relay", 3600, 3620, 7),
+    pass("ground", "sat", 4000, 4100, 1000),
+    pass("sat", "relay", 4500, 4520, 7),
+    pass("ground", "sat", 5000, 5100, 1000),
+  ]
+
+  expect network.inferred_contacts().size == 2 * 48
+  expect Network().inferred_contacts().is_empty()
+}
+
+test "a confirmed contact replaces the prediction that it overlaps, and no other" {
+  var network = steady_network()
+  network.confirm(pass("sat", "ground", 4099, 4200, 5))
+  network.confirm(pass("sat", "ground", 5100, 6000))
+  network.confirm(pass("sat", "relay", 5000, 5100))
+  expect network.inferred_contacts(Inference { passes_ahead: 3 }) == passes_at([5000, 6000])
 }

@@ -1,0 +1,37 @@
+import ./helpers { at, pass, passes_at }
+import ./periods { find_pattern }
+
+fn next(history: [Contact], passes_ahead: Size) -> List<Contact> {
+  pattern = find_pattern(history, Steadiness {}) else panic("a test's history isn't steady")
+  next_passes(history, pattern, passes_ahead)
+}
+
+test "passes go on from the last one, a period apart" {
+  history = passes_at([0, 1000, 2000, 3000])
+  expect next(history, 3) == passes_at([4000, 5000, 6000])
+  expect next(history, 0) == []
+}
+
+test "the smallest volume and the shortest duration may come from different passes" {
+  history = passes_at([0, 3000])
+    + [pass("ground", "sat", 1000, 1040, 5000), pass("sat", "ground", 2000, 2300, 70)]
+
+  expect next(history, 1) == [pass("ground", "sat", 4000, 4040, 70)]
+}
+
+test "a poor pass counts however old it is, and even if it overlaps a better one" {
+  start = each(-777_777, 2010)
+  history = passes_at([0, 1000, 2000, 3000]) + [pass("ground", "sat", start, start + 5, 0)]
+  expect next(history, 1) == [pass("ground", "sat", 4000, 4005, 0)]
+}
+
+test "nothing is predicted during a pass that was logged" {
+  history = passes_at([0, 1000, 2000]) + [pass("ground", "sat", 3000, 4001)]
+  expect next(history, 2) == passes_at([5000])
+}
+
+test "predictions stop at the end of time" {
+  last = 576_460_752_303
+  history = passes_at([last - 4500, last - 3500, last - 2500, last - 1500])
+  expect next(history, 48) == passes_at([last - 500])
+}
