@@ -88,7 +88,17 @@ pub restricted fn Network.inferred_contacts(
   self,
   options: Inference = Inference {},
 ) -> List<Contact> {
-  weakens "Nobody has confirmed these contacts. They're predicted from past ones, and may not happen."
+  weakens "These contacts are predictions, which nobody has confirmed and may not happen."
+  claim every predicted in result { is_within_history(predicted, @observed_contacts()) }
+  claim every predicted in result {
+    every promised in @confirmed_contacts() { not predicted.overlaps(promised) }
+  }
+
+  @infer(options)
+}
+
+// Both marked calls go through this. If one called the other, importers would have to grant that.
+fn Network.infer(self, options: Inference) -> List<Contact> {
   claim every predicted in result { is_within_history(predicted, @observed_contacts()) }
   claim every predicted in result {
     every promised in @confirmed_contacts() { not predicted.overlaps(promised) }
@@ -119,6 +129,28 @@ pub fn Network.route(self, bundle: Bundle) -> Route? {
   }
 
   earliest_route(candidates_for(bundle, @confirmed_contacts(), :confirmed), bundle)
+}
+
+// Like route, but may also use what inferred_contacts returns. Each hop says which kind it's on.
+pub restricted fn Network.route_with_inferred(
+  self,
+  bundle: Bundle,
+  options: Inference = Inference {},
+) -> Route? {
+  weakens "The route may rely on predictions, which nobody has confirmed and may not happen."
+  claim if result is some(route) { route.is_in_time_order(bundle) and route.delivers(bundle) }
+  claim if result is some(route) {
+    every leg in route.hops {
+      match leg.basis {
+        :confirmed => @confirmed_contacts().has(leg.contact)
+        :inferred => is_within_history(leg.contact, @observed_contacts())
+      }
+    }
+  }
+
+  confirmed = candidates_for(bundle, @confirmed_contacts(), :confirmed)
+  inferred = candidates_for(bundle, @infer(options), :inferred)
+  earliest_route(confirmed + inferred, bundle)
 }
 
 // Contacts that are already over are left out, since a network keeps them all.

@@ -88,3 +88,42 @@ test "a confirmed contact replaces the prediction that it overlaps, and no other
   network.confirm(pass("sat", "relay", 5000, 5100))
   expect network.inferred_contacts(Inference { passes_ahead: 3 }) == passes_at([5000, 6000])
 }
+
+test "only the marked call routes over a prediction, and it leaves no trace" {
+  var network = steady_network()
+  network.confirm(pass("sat", "relay", 4050, 4150))
+  bundle = bundle_to("relay", 3500)
+  route = network.route_with_inferred(bundle) else panic("there's a route")
+
+  hops = route.hops.map(leg => (leg.basis, leg.start))
+  expect hops == [(:inferred, at(4000)), (:confirmed, at(4050))]
+  expect route.arrival == at(4060)
+  expect network.route(bundle) is none
+}
+
+test "the marked call takes the sooner of a prediction and a confirmed contact" {
+  var network = steady_network()
+  network.confirm(pass("ground", "sat", 4500, 4600))
+  expect network.route(bundle_to("sat", 3500))?.arrival == at(4510)
+  expect network.route_with_inferred(bundle_to("sat", 3500))?.arrival == at(4010)
+  expect network.route_with_inferred(bundle_to("sat", 4200))?.arrival == at(4510)
+}
+
+test "one poor pass keeps a larger bundle off every prediction" {
+  var network = steady_network()
+  network.observe(pass("ground", "sat", -50_000, -49_900, 99))
+  expect network.route_with_inferred(bundle_to("sat", 3500)) is none
+}
+
+test "a pair that has long been silent isn't relied on" {
+  network = steady_network()
+  late = bundle_to("sat", 3500 + 48 * 1000)
+  expect network.route_with_inferred(late) is none
+  expect network.route_with_inferred(late, Inference { passes_ahead: 49 })?.arrival == at(52_010)
+}
+
+test "an operator can confirm a prediction" {
+  var network = steady_network()
+  network.confirm(network.inferred_contacts()[0])
+  expect network.route(bundle_to("sat", 3500))?.arrival == at(4010)
+}

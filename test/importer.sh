@@ -1,0 +1,43 @@
+#!/bin/sh
+# Adds the package to a new program, to show that an importer can ban inferred contacts.
+set -e
+
+package=$PWD
+project=$(mktemp -d)
+trap 'rm -rf "$project"' EXIT
+cd "$project"
+mkdir src
+head -n 1 "$package/package.stet" > package.stet
+stet add "$package" dtn/contacts
+
+# Builds a program that prints this expression.
+build() {
+  cat > src/main.stet <<END
+import dtn/contacts { Bundle, Network }
+
+fn main() {
+  bundle = Bundle { source: "a", destination: "b", created: Moment.epoch(), size: 1 }
+  Console.print("{bundle.size} {$1}")
+}
+END
+  stet build > build.log 2>&1
+}
+
+expect_allowed() {
+  build "$1" || { cat build.log; exit 1; }
+  test "$(tmp/main)" = "1 true"
+}
+
+expect_banned() {
+  if build "$1"; then echo "the ban let this through: $1"; exit 1; fi
+  grep -q "over-limits: .* refuses .*$2" build.log || { cat build.log; exit 1; }
+}
+
+marked_route='Network().route_with_inferred(bundle) is none'
+marked_list='Network().inferred_contacts().is_empty()'
+expect_allowed "$marked_route and $marked_list"
+
+printf '\nlimits src/main.stet\n  nobody may use other opt-outs\n' >> package.stet
+expect_allowed 'Network().route(bundle) is none and Network().patterns().is_empty()'
+expect_banned "$marked_route" route_with_inferred
+expect_banned "$marked_list" inferred_contacts
