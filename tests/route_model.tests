@@ -9,25 +9,33 @@ type Small = Int where 1 <= it <= 20
 type Link { a: Place, b: Place, start: Small, length: Small, volume: Small }
 type Job { source: Place, destination: Place, created: Small, size: Small }
 
-// Returns the soonest arrival for a bundle that's at `place` when `ready` comes, and that has to
-// start its next hop before `deadline`. Each hop takes time, so the recursion ends.
-fn soonest(links: [Link], job: Job, place: Int, ready: Int, deadline: Int) -> Int? {
-  if place == job.destination { return ready }
+// The bundle is at `place` when `ready` comes, and has to start its next hop before `deadline`.
+type State { place: Int, ready: Int, deadline: Int }
 
-  var arrivals = List<Int>()
-  for link in links {
-    if link.a != place and link.b != place { continue }
-    start = max(ready, link.start)
-    closes = link.start + link.length
-    var end = start
-    while (end - start) * link.volume < job.size * link.length { end += 1 }
-    if start >= deadline or end > closes { continue }
+// Lists every state that the bundle can reach, and returns the soonest at its destination.
+fn soonest(links: [Link], job: Job) -> Int? {
+  var states: List<State> = [
+    State { place: job.source, ready: job.created, deadline: Int.max_value() },
+  ]
 
-    other = if link.a == place { link.b } else { link.a }
-    if soonest(links, job, other, end, closes) is some(arrival) { arrivals.push(arrival) }
+  var done = 0
+  while done < states.size {
+    State { place, ready, deadline } = states[done]
+    done += 1
+    for link in links {
+      if link.a != place and link.b != place { continue }
+      start = max(ready, link.start)
+      closes = link.start + link.length
+      var end = start
+      while (end - start) * link.volume < job.size * link.length { end += 1 }
+      if start >= deadline or end > closes { continue }
+
+      other = if link.a == place { link.b } else { link.a }
+      states.push_unique(State { place: other, ready: end, deadline: closes })
+    }
   }
 
-  arrivals.min()
+  states.filter(state => state.place == job.destination).map(state => state.ready).min()
 }
 
 fn moment(micros: Int) -> Moment { Moment.epoch() + micros * 1us }
@@ -48,8 +56,7 @@ fn compare(drawn: [Link], job: Job) -> Int {
     size: job.size,
   })
 
-  expected = soonest(links, job, job.source, job.created, Int.max_value())
-  expect route.map(found => found.arrival.micros()) == expected
+  expect route.map(found => found.arrival.micros()) == soonest(links, job)
   route?.hops.size else 0
 }
 
@@ -73,4 +80,9 @@ test "the same holds in busy networks, where routes are longer" {
   }
 
   expect long_routes >= 100
+}
+
+test "a bundle that could bounce between parallel contacts still has no route" {
+  link = Link { a: 0, b: 4, start: 20, length: 20, volume: 20 }
+  expect compare([link; 6], Job { source: 4, destination: 3, created: 19, size: 1 }) == 0
 }
