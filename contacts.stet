@@ -64,6 +64,10 @@ pub fn Network.confirm(edit self, take promised: Contact) {
 // Logs each row of a CSV text as a pass that was seen. If a row is bad, none is logged.
 pub fn Network.observe_csv(edit self, text: Str) fails ReadError {
   claim if fails { identical(self, old self) }
+  claim if succeeds {
+    @observed_contacts() == (old self).observed_contacts() + read_contacts(text)
+  }
+
   claim @confirmed_contacts() == (old self).confirmed_contacts()
 
   for seen in read_contacts(text) { @observe(seen) }
@@ -72,6 +76,10 @@ pub fn Network.observe_csv(edit self, text: Str) fails ReadError {
 // Confirms each row of a CSV text. If a row is bad, none is confirmed.
 pub fn Network.confirm_csv(edit self, text: Str) fails ReadError {
   claim if fails { identical(self, old self) }
+  claim if succeeds {
+    @confirmed_contacts() == (old self).confirmed_contacts() + read_contacts(text)
+  }
+
   claim @observed_contacts() == (old self).observed_contacts()
 
   for promised in read_contacts(text) { @confirm(promised) }

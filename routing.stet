@@ -127,6 +127,7 @@ fn may_relay(received: Hop, start: Moment) -> Bool { start < received.contact.en
 fn trace_back(steps: [Step], last: Size, candidates: [Candidate], bundle: Bundle) -> Route {
   require last < steps.size
   proved require are_sound(steps, candidates, bundle) and steps[last].hop.to == bundle.destination
+  claim terminates
   claim result.is_in_time_order(bundle) and result.delivers(bundle)
   claim every hop in result.hops { is_offered(hop, candidates) }
 
