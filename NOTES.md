@@ -20,3 +20,23 @@
 5. My route can be flown: it leads from the source to the destination, no node sends the bundle
    before it has all of it, and each hop fits in its contact's time and volume.
 6. If there's a route that keeps those rules, I get one, and none arrives sooner.
+
+## Other rules
+- Node names are compared exactly. CSV cells and column names lose the spaces around them.
+- A contact runs up to, but not including, its end. One with no length, a negative volume, an
+  unnamed node or the same node twice is refused.
+- A logged pass that moved 0 bytes counts, so from then on its pair's predictions carry nothing.
+- Log entries of a pair that overlap or touch are one pass when finding the period, as when both
+  nodes log it. Each entry still counts by itself for the smallest volume and shortest duration.
+- The period is the mean gap between starts, over the longest steady run that ends at the latest
+  pass. So a missed or extra pass stops a pair's predictions until a new run is long enough.
+- A prediction that overlaps a confirmed contact of its pair is dropped.
+- Confirmed contacts don't affect periods or caps, and observed ones are never routed over.
+- An operator may confirm a prediction, and it's then a confirmed contact like any other.
+- The package never reads the clock. Predictions follow the log, and routes the bundle's creation.
+- A bundle has at least 1 byte and is never split. A transfer's time is rounded up to a
+  microsecond, and there's no allowance for light time.
+- A route may return to a relay, if that's how it keeps rule 4 until a later contact opens.
+- Among routes that arrive together, neither fewer hops nor confirmed contacts are preferred.
+- A bundle that's created at its destination gets a route with no hops. Otherwise an unknown node
+  has no route.
