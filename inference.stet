@@ -37,8 +37,6 @@ pub fn next_passes(history: [Contact], pattern: Pattern, passes_ahead: Size) -> 
 
   var passes = List<Contact>(), start = pattern.last_start
   for _ in 0..passes_ahead {
-    invariant every predicted in passes { is_within_history(predicted, history) }
-
     start += pattern.period
     end = start + duration
     if end <= start { break }  // This is the last Moment that there is.

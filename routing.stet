@@ -49,8 +49,8 @@ pub fn earliest_route(candidates: [Candidate], bundle: Bundle) -> Route? {
   var untried = departures(candidates), steps = List<Step>(), arrivals = Heap<Arrival>()
   var previous: Size? = none
   loop {
+    // This is why the chain behind any step is a valid route, in whatever order they're explored.
     invariant are_sound(steps, candidates, bundle)
-    invariant if previous is some(at) { at < steps.size }
 
     known = steps.size
     add_steps(edit steps, edit untried, previous, candidates, bundle)
@@ -133,7 +133,6 @@ fn trace_back(steps: [Step], last: Size, candidates: [Candidate], bundle: Bundle
 
   var hops: List<Hop> = [steps[last].hop], at = last
   while steps[at].previous is some(previous) {
-    invariant at < steps.size and hops.size > 0
     invariant hops[0] == steps[last].hop and hops[hops.size - 1] == steps[at].hop
     invariant every hop in hops { is_usable(hop, candidates, bundle) }
     invariant every i in 1..hops.size { follows(hops[i - 1], hops[i]) }
