@@ -109,6 +109,44 @@ test "the marked call takes the sooner of a prediction and a confirmed contact" 
   expect network.route_with_inferred(bundle_to("sat", 4200))?.arrival == at(4510)
 }
 
+test "both marked calls use the caller's steadiness" {
+  // The log has four passes, whose gaps differ by 1%.
+  (steadiness, is_steady) = each(
+    (Steadiness { min_passes: 4, tolerance_percent: 1 }, true),
+    (Steadiness { min_passes: 5, tolerance_percent: 1 }, false),
+    (Steadiness { min_passes: 4, tolerance_percent: 0 }, false),
+  )
+
+  var network = Network()
+  for seen in passes_at([0, 1000, 2010, 3015]) { network.observe(seen) }
+  options = Inference { steadiness, passes_ahead: 1 }
+  arrival = network.route_with_inferred(bundle_to("sat", 3500), options)?.arrival
+  if is_steady {
+    expect network.inferred_contacts(options) == passes_at([4020]) and arrival == at(4030)
+  } else {
+    expect network.inferred_contacts(options).is_empty() and arrival is none
+  }
+}
+
+test "a looser steadiness predicts a pair that the default doesn't" {
+  var network = Network()
+  for seen in passes_at([0, 1000, 2100]) { network.observe(seen) }
+  bundle = bundle_to("sat", 2500)
+  expect network.inferred_contacts().is_empty() and network.route_with_inferred(bundle) is none
+
+  steadiness = Steadiness { min_passes: 3, tolerance_percent: 10 }
+  options = Inference { steadiness, passes_ahead: 1 }
+  expect network.inferred_contacts(options) == passes_at([3150])
+  expect network.route_with_inferred(bundle, options)?.arrival == at(3160)
+}
+
+test "a bundle can take a predicted pass that's already under way" {
+  network = steady_network()
+  expect network.route_with_inferred(bundle_to("sat", 4050))?.arrival == at(4060)
+  expect network.route_with_inferred(bundle_to("sat", 4090))?.arrival == at(4100)
+  expect network.route_with_inferred(bundle_to("sat", 4091))?.arrival == at(5010)
+}
+
 test "one poor pass keeps a larger bundle off every prediction" {
   var network = steady_network()
   network.observe(pass("ground", "sat", -50_000, -49_900, 99))

@@ -30,6 +30,11 @@ test "nothing is predicted during a pass that was logged" {
   expect next(history, 2) == passes_at([5000])
 }
 
+test "a prediction may start just as the last logged pass ends" {
+  history = passes_at([0, 1000, 2000]) + [pass("ground", "sat", 3000, 4000)]
+  expect next(history, 2) == passes_at([4000, 5000])
+}
+
 test "predictions stop at the end of time" {
   last = 576_460_752_303
   history = passes_at([last - 4500, last - 3500, last - 2500, last - 1500])
