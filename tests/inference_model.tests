@@ -1,6 +1,7 @@
 // Compares predictions with a slow model, on logs that mix steady passes with stray ones.
 
-import contacts { Contact, Inference, Network }
+import contacts { Contact, Inference, Network, Pair, Pattern, Steadiness }
+import random
 
 type Jitter = Int where 0 <= it <= 3
 type Length = Int where 1 <= it <= 60
@@ -13,30 +14,50 @@ fn contact_for(is_relay: Bool, start: Moment, length: Int, volume: Int) -> Conta
   Contact(if is_relay { "relay" } else { "ground" }, "sat", start, start + length * 1s, volume)
 }
 
-// Returns the next three passes, with the default steadiness.
-fn model(log: [Pass], is_relay: Bool) -> List<Contact> {
-  own = log.filter(pass => pass.is_relay == is_relay)
+// Returns when each pass of the pair's steady run started, or nothing if it has no such run.
+fn steady_run(own: [Pass], steadiness: Steadiness) -> List<Int> {
   var starts = List<Int>()
-  for second in 0..=700 {
+  for second in 0..=(own.map(pass => pass.start).max() else 0) {
     continues = own.any(pass => pass.start < second <= pass.start + pass.length)
     if own.any(pass => pass.start == second) and not continues { starts.push(second) }
   }
 
-  while starts.size >= 4 and not is_steady(starts) { _ = starts.remove(0) }
-  if starts.size < 4 { return [] }
+  while starts.size >= steadiness.min_passes {
+    gaps = List.filled_by(starts.size - 1, at => starts[at + 1] - starts[at])
+    if gaps.all(a => gaps.all(b => (a - b) * 100 <= steadiness.tolerance_percent * b)) {
+      return starts
+    }
 
-  last = starts[starts.size - 1]
-  period = (last - starts[0]) * 1s / (starts.size - 1)
+    _ = starts.remove(0)
+  }
+
+  []
+}
+
+fn model_pattern(log: [Pass], is_relay: Bool, steadiness: Steadiness) -> Pattern? {
+  starts = steady_run(log.filter(pass => pass.is_relay == is_relay), steadiness)
+  last = try starts.last()
+  Pattern {
+    pair: Pair(if is_relay { "relay" } else { "ground" }, "sat") catch e { panic("{e}") },
+    period: (last - starts[0]) * 1s / (starts.size - 1),
+    passes: starts.size,
+    last_start: Moment.from_seconds(last),
+  }
+}
+
+fn model(log: [Pass], is_relay: Bool, options: Inference) -> List<Contact> {
+  pattern = model_pattern(log, is_relay, options.steadiness) else return []
+  own = log.filter(pass => pass.is_relay == is_relay)
   length = own.map(pass => Int(pass.length)).sorted()[0]
   volume = own.map(pass => pass.volume).sorted()[0]
-  [1, 2, 3]
-    .map(n => contact_for(is_relay, Moment.from_seconds(last) + period * n, length, volume))
+  List
+    .filled_by(options.passes_ahead, n => pattern.last_start + pattern.period * (n + 1))
+    .map(start => contact_for(is_relay, start, length, volume))
     .filter(next => own.all(pass => next.start >= Moment.from_seconds(pass.start + pass.length)))
 }
 
-fn is_steady(starts: [Int]) -> Bool {
-  gaps = List.filled_by(starts.size - 1, at => starts[at + 1] - starts[at])
-  gaps.all(a => gaps.all(b => (a - b) * 100 <= 2 * b))
+fn Pass.contact(self) -> Contact {
+  contact_for(@is_relay, Moment.from_seconds(@start), @length, @volume)
 }
 
 test "predictions match the model" (regular: [(Jitter, Length, u8); 6], strays: [Pass?; 3]) {
@@ -46,11 +67,62 @@ test "predictions match the model" (regular: [(Jitter, Length, u8); 6], strays: 
   }
 
   var network = Network()
-  for pass in log {
-    start = Moment.from_seconds(pass.start)
-    network.observe(contact_for(pass.is_relay, start, pass.length, pass.volume))
+  for pass in log { network.observe(pass.contact()) }
+
+  steadiness = Steadiness { min_passes: 4, tolerance_percent: 2 }
+  options = Inference { steadiness, passes_ahead: 3 }
+  expected = model(log, false, options) + model(log, true, options)
+  expect network.inferred_contacts(Inference { passes_ahead: 3 }) == expected
+}
+
+// Returns both pairs' passes, shuffled. They're only seconds apart, so that they often touch, and
+// their gaps often differ by exactly the tolerance.
+fn crowded_log(edit rng: random.Rng) -> List<Pass> {
+  var log = List<Pass>()
+  for is_relay in [false, true] {
+    period = 4 + rng.below(2)
+    var start = rng.below(3)
+    for _ in 0..2 + rng.below(6) {
+      length = 1 + rng.below(if rng.below(6) == 0 { 10 } else { 3 })
+      log.push(Pass { is_relay, start, length, volume: u8(rng.below(9)) })
+      start += if rng.below(4) == 0 { rng.below(period + 3) } else { period }
+    }
   }
 
-  expected = model(log, false) + model(log, true)
-  expect network.inferred_contacts(Inference { passes_ahead: 3 }) == expected
+  rng.shuffle(edit log)
+  log
+}
+
+fn clashes(a: Contact, b: Contact) -> Bool {
+  a.pair == b.pair and not (a.end <= b.start or b.end <= a.start)
+}
+
+test "patterns and predictions match the model for any options, beside confirmed contacts" {
+  var rng = random.new(1), predicted = 0, replaced = 0
+  for _ in 0..2000 {
+    log = crowded_log(edit rng)
+    var network = Network()
+    for pass in log { network.observe(pass.contact()) }
+    for _ in 0..rng.below(3) {
+      start = Moment.from_seconds(15 + rng.below(30))
+      network.confirm(contact_for(rng.below(2) == 0, start, 1 + rng.below(5), 100))
+    }
+
+    tolerance_percent = [0, 19, 20, 24, 25, 50, 100][rng.below(7)]
+    steadiness = Steadiness { min_passes: 3 + rng.below(3), tolerance_percent }
+    options = Inference { steadiness, passes_ahead: rng.below(5) }
+
+    // Pairs come in the order they were first logged, and so do predictions that start together.
+    pairs = [log[0].is_relay, not log[0].is_relay]
+    patterns = pairs.filter_map(is_relay => model_pattern(log, is_relay, steadiness))
+    expect network.patterns(steadiness) == patterns
+
+    passes = pairs.flat_map(is_relay => model(log, is_relay, options)).sorted_by(next => next.start)
+    kept = passes.filter(next => not network.confirmed_contacts().any(one => clashes(one, next)))
+    expect network.inferred_contacts(options) == kept
+    predicted += kept.size
+    replaced += passes.size - kept.size
+  }
+
+  expect predicted >= 1000 and replaced >= 100
 }
