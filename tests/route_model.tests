@@ -1,7 +1,7 @@
 // Compares routes with a slow model that tries every chain of contacts. Times are in microseconds,
 // so that small numbers reach the ties and the rounding.
 
-import contacts { Bundle, Contact, Network }
+import contacts { Bundle, Contact, Inference, Network, Steadiness }
 import random
 
 type Place = Int where 0 <= it < 5
@@ -9,54 +9,61 @@ type Small = Int where 1 <= it <= 20
 type Link { a: Place, b: Place, start: Small, length: Small, volume: Small }
 type Job { source: Place, destination: Place, created: Small, size: Small }
 
-// The bundle is at `place` when `ready` comes, and has to start its next hop before `deadline`.
-type State { place: Int, ready: Int, deadline: Int }
+// The bundle is at `node` when `ready` comes, and has to start its next hop before `deadline`.
+type State { node: Text, ready: Int, deadline: Int }
 
 // Lists every state that the bundle can reach, and returns the soonest at its destination.
-fn soonest(links: [Link], job: Job) -> Int? {
+fn soonest(usable: [Contact], bundle: Bundle) -> Int? {
   var states: List<State> = [
-    State { place: job.source, ready: job.created, deadline: Int.max_value() },
+    State { node: bundle.source, ready: bundle.created.micros(), deadline: Int.max_value() },
   ]
 
   var done = 0
   while done < states.size {
-    State { place, ready, deadline } = states[done]
+    State { node, ready, deadline } = copy states[done]
     done += 1
-    for link in links {
-      if link.a != place and link.b != place { continue }
-      start = max(ready, link.start)
-      closes = link.start + link.length
+    for contact in usable {
+      if contact.pair.first != node and contact.pair.second != node { continue }
+      (opens, closes) = (contact.start.micros(), contact.end.micros())
+      start = max(ready, opens)
       var end = start
-      while (end - start) * link.volume < job.size * link.length { end += 1 }
+      while end <= closes and (end - start) * contact.volume < bundle.size * (closes - opens) {
+        end += 1
+      }
+
       if start >= deadline or end > closes { continue }
 
-      other = if link.a == place { link.b } else { link.a }
-      states.push_unique(State { place: other, ready: end, deadline: closes })
+      other = if contact.pair.first == node { contact.pair.second } else { contact.pair.first }
+      states.push_unique(State { node: other, ready: end, deadline: closes })
     }
   }
 
-  states.filter(state => state.place == job.destination).map(state => state.ready).min()
+  states.filter(state => state.node == bundle.destination).map(state => state.ready).min()
 }
 
 fn moment(micros: Int) -> Moment { Moment.epoch() + micros * 1us }
 
-// Returns how many hops the route has, or 0 if there's none.
-fn compare(drawn: [Link], job: Job) -> Int {
-  links = drawn.filter(link => link.a != link.b)
-  var network = Network()
-  for link in links {
-    end = moment(link.start + link.length)
-    network.confirm(Contact("n{link.a}", "n{link.b}", moment(link.start), end, link.volume))
+fn Link.contact(self) -> Contact {
+  Contact("n{@a}", "n{@b}", moment(@start), moment(@start + @length), @volume)
+}
+
+fn Job.bundle(self) -> Bundle {
+  Bundle {
+    source: "n{@source}",
+    destination: "n{@destination}",
+    created: moment(@created),
+    size: @size,
   }
+}
 
-  route = network.route(Bundle {
-    source: "n{job.source}",
-    destination: "n{job.destination}",
-    created: moment(job.created),
-    size: job.size,
-  })
+// Returns how many hops the route has, or 0 if there's none.
+fn compare(links: [Link], job: Job) -> Int {
+  usable = links.filter(link => link.a != link.b).map(link => link.contact())
+  var network = Network()
+  for contact in usable { network.confirm(contact) }
 
-  expect route.map(found => found.arrival.micros()) == soonest(links, job)
+  route = network.route(job.bundle())
+  expect route.map(found => found.arrival.micros()) == soonest(usable, job.bundle())
   route?.hops.size else 0
 }
 
@@ -85,4 +92,63 @@ test "the same holds in busy networks, where routes are longer" {
 test "a bundle that could bounce between parallel contacts still has no route" {
   link = Link { a: 0, b: 4, start: 20, length: 20, volume: 20 }
   expect compare([link; 6], Job { source: 4, destination: 3, created: 19, size: 1 }) == 0
+}
+
+// Returns a chain of four nodes. Each neighboring pair has logged a few passes that are more or
+// less evenly spaced, the last of which starts by 10 us. A few contacts are confirmed too.
+fn chain_with_history(edit rng: random.Rng) -> Network {
+  var network = Network()
+  for a in 0..3 {
+    period = 9 + rng.below(3)
+    var start = rng.below(11)
+    for _ in 0..3 + rng.below(3) {
+      end = start + 5 + rng.below(4)
+      network.observe(Contact("n{a}", "n{a + 1}", moment(start), moment(end), 4 + rng.below(12)))
+      start -= period + rng.below(5) / 4
+    }
+  }
+
+  for _ in 0..rng.below(5) {
+    a = rng.below(3)
+    start = 1 + rng.below(20)
+    link = Link { a, b: a + 1, start, length: 1 + rng.below(20), volume: 1 + rng.below(12) }
+    network.confirm(link.contact())
+  }
+
+  network
+}
+
+test "the marked call finds the soonest route over what's confirmed and what's listed as inferred" {
+  var rng = random.new(1), mixed_routes = 0, passes_under_way = 0
+  for _ in 0..3000 {
+    network = chain_with_history(edit rng)
+    steadiness = Steadiness { min_passes: 3 + rng.below(2), tolerance_percent: rng.below(40) }
+    options = Inference { steadiness, passes_ahead: rng.below(5) }
+    job = Job {
+      source: 0,
+      destination: 1 + rng.below(3),
+      created: 1 + rng.below(20),
+      size: 1 + rng.below(3),
+    }
+
+    bundle = job.bundle()
+    confirmed = network.confirmed_contacts()
+    inferred = network.inferred_contacts(options)
+
+    expect network.route(bundle).map(found => found.arrival.micros()) == soonest(confirmed, bundle)
+    route = network.route_with_inferred(bundle, options)
+    expect route.map(found => found.arrival.micros()) == soonest(inferred + confirmed, bundle)
+
+    hops = route?.hops else continue
+    for hop in hops {
+      expect (if hop.basis == :inferred { inferred[..] } else { confirmed }).has(hop.contact)
+    }
+
+    if hops.any(hop => hop.basis != hops[0].basis) { mixed_routes += 1 }
+    if hops[0].basis == :inferred and hops[0].contact.start < bundle.created {
+      passes_under_way += 1
+    }
+  }
+
+  expect mixed_routes >= 50 and passes_under_way >= 50
 }
