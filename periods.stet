@@ -13,9 +13,61 @@ pub data Steadiness { min_passes: PassCount = 4, tolerance_percent: Percent = 2 
 // The period is the mean gap over the pair's latest steady run, and passes is that run's length.
 pub data Pattern { pair: Pair, period: Duration, passes: Int, last_start: Moment }
 
+// Whether a pass of the history's pair starts at this time. An entry that starts during an earlier
+// one, or just as it ends, belongs to that one's pass.
+pub spec fn starts_a_pass(history: [Contact], time: Moment) -> Bool {
+  (any seen in history { seen.start == time })
+    and not any seen in history { seen.start < time <= seen.end }
+}
+
+pub spec fn are_rising(times: [Moment]) -> Bool {
+  every j in 0..times.size {
+    every i in 0..j { times[i] < times[j] }
+  }
+}
+
+// When each of the history's passes started, from first to last.
+pub spec fn logged_starts(history: [Contact]) -> [Moment] {
+  claim are_rising(result)
+  claim every time: Moment { result.has(time) == starts_a_pass(history, time) }
+
+  history.map(seen => seen.start).filter(time => starts_a_pass(history, time)).sorted().deduped()
+}
+
+// Whether there are at least `count` starts, and no gap between the last `count` of them is longer
+// than another by more than the tolerance.
+pub spec fn ends_evenly(starts: [Moment], count: Int, tolerance_percent: Int) -> Bool {
+  first = starts.size - count
+  first >= 0 and every i in first + 1..starts.size {
+    every j in first + 1..starts.size {
+      (starts[i] - starts[i - 1]).micros() * 100
+        <= (starts[j] - starts[j - 1]).micros() * (100 + tolerance_percent)
+    }
+  }
+}
+
+pub spec fn is_steady(starts: [Moment], steadiness: Steadiness) -> Bool {
+  ends_evenly(starts, steadiness.min_passes, steadiness.tolerance_percent)
+}
+
+// Whether this is the pattern of the longest even run that the starts end with, and that run is
+// long enough.
+pub spec fn Pattern.describes(self, starts: [Moment], steadiness: Steadiness) -> Bool {
+  steadiness.min_passes <= @passes <= starts.size
+    and ends_evenly(starts, @passes, steadiness.tolerance_percent)
+    and not ends_evenly(starts, @passes + 1, steadiness.tolerance_percent)
+    and @last_start == starts[starts.size - 1]
+    and @period == (@last_start - starts[starts.size - @passes]) / (@passes - 1)
+}
+
 // The history is one pair's contacts, in any order. Only the run that reaches the latest pass
 // counts, since a period that has been broken says nothing about what comes next.
 pub fn find_pattern(history: [Contact], steadiness: Steadiness) -> Pattern? {
+  claim (result is not none) == is_steady(logged_starts(history), steadiness)
+  claim if result is some(pattern) {
+    pattern.pair == history[0].pair and pattern.describes(logged_starts(history), steadiness)
+  }
+
   pair = (try history.first()).pair
   starts = pass_starts(history)
   run = latest_steady_run(starts, steadiness.tolerance_percent)
@@ -29,8 +81,35 @@ pub fn find_pattern(history: [Contact], steadiness: Steadiness) -> Pattern? {
 // Returns when each pass started, in order. Entries that overlap or touch are one pass, as when
 // both nodes log it.
 fn pass_starts(history: [Contact]) -> List<Moment> {
+  claim result == logged_starts(history)
+
+  spans = history.map(seen => (seen.start, seen.end)).sorted()
+  prove every span in spans {
+    any seen in history { span == (seen.start, seen.end) }
+  }
+
+  prove every seen in history { spans.has((seen.start, seen.end)) }
+  prove every span in spans { span.0 < span.1 }
+  prove every j in 0..spans.size {
+    every i in 0..j { spans[i].0 <= spans[j].0 }
+  }
+
   var starts = List<Moment>(), busy_until: Moment? = none
-  for (start, end) in history.map(seen => (seen.start, seen.end)).sorted() {
+  for at, (start, end) in spans {
+    invariant (busy_until is none) == (at == 0)
+    invariant if busy_until is some(until) {
+      (every i in 0..at { spans[i].1 <= until }) and any i in 0..at { spans[i].1 == until }
+    }
+
+    invariant are_rising(starts)
+    invariant every time in starts {
+      starts_a_pass(history, time) and any i in 0..at { spans[i].0 == time }
+    }
+
+    invariant every i in 0..at {
+      if starts_a_pass(history, spans[i].0) { starts.has(spans[i].0) }
+    }
+
     if busy_until is some(until) and start <= until {
       busy_until = max(until, end)
     } else {
@@ -39,15 +118,40 @@ fn pass_starts(history: [Contact]) -> List<Moment> {
     }
   }
 
+  proof only_one_list_of_starts(starts, history)
   starts
 }
 
+proof fn only_one_list_of_starts(starts: [Moment], history: [Contact]) {
+  require are_rising(starts)
+  require every time: Moment { starts.has(time) == starts_a_pass(history, time) }
+  claim starts == logged_starts(history)
+
+  same_members_sorted(starts, logged_starts(history), (a, b) => a < b)
+}
+
 fn latest_steady_run(starts: [Moment], tolerance_percent: Percent) -> [Moment] {
+  proved require are_rising(starts)
+  claim result.size <= starts.size and result == starts[starts.size - result.size..]
+  claim ends_evenly(starts, result.size, tolerance_percent)
+  claim not ends_evenly(starts, result.size + 1, tolerance_percent)
+
   if starts.size < 2 { return starts }
 
   latest_gap = starts[starts.size - 1] - starts[starts.size - 2]
   var shortest = latest_gap, longest = latest_gap
   for at in reverse 1..starts.size {
+    invariant every i in at..starts.size { shortest <= starts[i] - starts[i - 1] <= longest }
+    invariant any i in min(at, starts.size - 1)..starts.size {
+      shortest == starts[i] - starts[i - 1]
+    }
+
+    invariant any i in min(at, starts.size - 1)..starts.size {
+      longest == starts[i] - starts[i - 1]
+    }
+
+    invariant longest.micros() * 100 <= shortest.micros() * (100 + tolerance_percent)
+
     gap = starts[at] - starts[at - 1]
     shortest = min(shortest, gap)
     longest = max(longest, gap)
