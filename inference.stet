@@ -39,7 +39,7 @@ pub fn next_passes(history: [Contact], pattern: Pattern, passes_ahead: Size) -> 
   for _ in 0..passes_ahead {
     start += pattern.period
     end = start + duration
-    if end <= start { break }  // This is the last Moment that there is.
+    if end - start < duration { break }  // The pass would run past the last Moment that there is.
 
     // The last pass may have run on for longer than a period.
     if start >= last_end {

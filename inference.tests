@@ -40,3 +40,9 @@ test "predictions stop at the end of time" {
   history = passes_at([last - 4500, last - 3500, last - 2500, last - 1500])
   expect next(history, 48) == passes_at([last - 500])
 }
+
+test "a pass that the end of time would cut short isn't predicted, as it would be too fast" {
+  last = 576_460_752_303
+  history = passes_at([last - 4050, last - 3050, last - 2050, last - 1050])
+  expect next(history, 48) == []
+}
