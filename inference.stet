@@ -19,9 +19,34 @@ pub spec fn is_within_history(predicted: Contact, log: [Contact]) -> Bool {
   }
 }
 
+// Whether a prediction has just the smallest volume and the shortest duration in its pair's
+// history, and comes after all of it.
+pub spec fn is_worst_case(predicted: Contact, history: [Contact]) -> Bool {
+  is_within_history(predicted, history)
+    and (any seen in history { predicted.volume == seen.volume })
+    and any seen in history { predicted.end - predicted.start == seen.end - seen.start }
+}
+
+// Whether a time is from 1 to passes_ahead whole periods after the start of the last logged pass.
+pub spec fn is_on_schedule(start: Moment, pattern: Pattern, passes_ahead: Int) -> Bool {
+  any periods in 1..passes_ahead + 1 {
+    start.micros() == pattern.last_start.micros() + periods * pattern.period.micros()
+  }
+}
+
 // The history is all that was ever logged for the pattern's pair, and not just its steady run.
 pub fn next_passes(history: [Contact], pattern: Pattern, passes_ahead: Size) -> List<Contact> {
+  proved require pattern.period > 0s and every seen in history { seen.pair == pattern.pair }
   claim every predicted in result { is_within_history(predicted, history) }
+  claim every predicted: Contact {
+    result.has(predicted)
+      == (is_on_schedule(predicted.start, pattern, passes_ahead)
+        and is_worst_case(predicted, history))
+  }
+
+  claim every j in 0..result.size {
+    every i in 0..j { result[j].start - result[i].start >= pattern.period }
+  }
 
   first = history.first() else return []
   var volume = first.volume, duration = first.duration(), last_end = first.end
@@ -30,13 +55,41 @@ pub fn next_passes(history: [Contact], pattern: Pattern, passes_ahead: Size) -> 
       volume <= earlier.volume and duration <= earlier.duration() and last_end >= earlier.end
     }
 
+    invariant any one in history { volume == one.volume }
+    invariant any one in history { duration == one.duration() }
+    invariant any one in history { last_end == one.end }
+
     volume = min(volume, seen.volume)
     duration = min(duration, seen.duration())
     last_end = max(last_end, seen.end)
   }
 
+  prove every predicted: Contact {
+    is_worst_case(predicted, history)
+      == (predicted.pair == first.pair
+        and predicted.volume == volume
+        and predicted.end - predicted.start == duration
+        and predicted.start >= last_end)
+  }
+
   var passes = List<Contact>(), start = pattern.last_start
-  for _ in 0..passes_ahead {
+  for done in 0..passes_ahead {
+    invariant start.micros() == pattern.last_start.micros() + done * pattern.period.micros()
+    invariant every predicted in passes { predicted.start <= start }
+    invariant every j in 0..passes.size {
+      every i in 0..j { passes[j].start - passes[i].start >= pattern.period }
+    }
+
+    invariant every predicted in passes {
+      is_on_schedule(predicted.start, pattern, done) and is_worst_case(predicted, history)
+    }
+
+    invariant every predicted: Contact {
+      if is_on_schedule(predicted.start, pattern, done) and is_worst_case(predicted, history) {
+        passes.has(predicted)
+      }
+    }
+
     start += pattern.period
     end = start + duration
     if end - start < duration { break }  // The pass would run past the last Moment that there is.

@@ -68,6 +68,11 @@ pub fn find_pattern(history: [Contact], steadiness: Steadiness) -> Pattern? {
     pattern.pair == history[0].pair and pattern.describes(logged_starts(history), steadiness)
   }
 
+  // A pass that's as short as the shortest one logged is over before the next is due.
+  claim if result is some(pattern) {
+    any seen in history { seen.end - seen.start < pattern.period }
+  }
+
   pair = (try history.first()).pair
   starts = pass_starts(history)
   run = latest_steady_run(starts, steadiness.tolerance_percent)
@@ -75,7 +80,29 @@ pub fn find_pattern(history: [Contact], steadiness: Steadiness) -> Pattern? {
 
   last_start = run[run.size - 1]
   period = (last_start - run[0]) / (run.size - 1)
+  proof mean_gap_is_longer_than_a_pass(history, starts.size - run.size, starts.size - 1)
   Pattern { pair, period, passes: run.size, last_start }
+}
+
+proof fn mean_gap_is_longer_than_a_pass(history: [Contact], first: Int, last: Int) {
+  spec starts = logged_starts(history)
+
+  require 0 <= first < last < starts.size
+
+  claim any seen in history {
+    seen.end - seen.start < (starts[last] - starts[first]) / (last - first)
+  }
+
+  prove starts_a_pass(history, starts[first])
+  if history.min_by(seen => seen.end - seen.start) is some(shortest) {
+    spec least = (shortest.end - shortest.start).micros() + 1
+    prove every i in 1..starts.size { (starts[i] - starts[i - 1]).micros() >= least } by {
+      prove starts_a_pass(history, starts[i - 1]) and starts_a_pass(history, starts[i])
+    }
+
+    prove every i in first..last + 1 { (starts[i] - starts[first]).micros() >= (i - first) * least }
+    prove shortest.end - shortest.start < (starts[last] - starts[first]) / (last - first)
+  }
 }
 
 // Returns when each pass started, in order. Entries that overlap or touch are one pass, as when
