@@ -27,7 +27,12 @@ pub fn ContactTable.new() -> ContactTable {
 
 pub fn ContactTable.all(self) -> [Contact] { @contacts.values }
 
-pub fn ContactTable.all_pairs(self) -> [Pair] { @pairs.values }
+pub fn ContactTable.all_pairs(self) -> [Pair] {
+  claim every contact in @all() { result.has(contact.pair) }
+
+  prove every at in 0..@all().size { @contacts.get(@contacts.id_at(at)) == @all()[at] }
+  @pairs.values
+}
 
 pub fn ContactTable.add(edit self, take contact: Contact) {
   claim @all() == (old self).all() + [old contact]

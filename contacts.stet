@@ -10,7 +10,7 @@ import ./contact_csv { read_contacts }
 import ./contact_table { ContactTable }
 import ./hop
 import ./inference { is_within_history, next_passes }
-import ./periods { find_pattern }
+import ./periods { find_pattern, is_steady, logged_starts, same_entries_same_starts, starts_a_pass }
 import ./routing { Candidate, earliest_route }
 
 pub type Volume = contact.Volume
@@ -85,9 +85,49 @@ pub fn Network.confirm_csv(edit self, text: Str) fails ReadError {
   for promised in read_contacts(text) { @confirm(promised) }
 }
 
+pub spec fn Network.history_of(self, pair: Pair) -> [Contact] {
+  @observed_contacts().filter(seen => seen.pair == pair)
+}
+
+// Whether the log shows that the pattern's pair is steady, with just this period.
+pub spec fn Network.has_pattern(self, pattern: Pattern, steadiness: Steadiness) -> Bool {
+  pattern.describes(logged_starts(@history_of(pattern.pair)), steadiness)
+}
+
 // Returns the pairs whose passes repeat with a steady period, in the order they were first logged.
 pub fn Network.patterns(self, steadiness: Steadiness = Steadiness {}) -> List<Pattern> {
-  @observed.all_pairs().filter_map(pair => find_pattern(@observed.of_pair(pair), steadiness))
+  claim every pattern in result { @has_pattern(pattern, steadiness) }
+  claim every pair: Pair {
+    is_steady(logged_starts(@history_of(pair)), steadiness)
+      == any pattern in result { pattern.pair == pair }
+  }
+
+  var found = List<Pattern>()
+  pairs = @observed.all_pairs()
+  for at, pair in pairs {
+    invariant every pattern in found { @has_pattern(pattern, steadiness) }
+    invariant every done in pairs[..at] {
+      if is_steady(logged_starts(@history_of(done)), steadiness) {
+        any pattern in found { pattern.pair == done }
+      }
+    }
+
+    history = @observed.of_pair(pair)
+    proof same_entries_same_starts(history, @history_of(pair))
+    if find_pattern(history, steadiness) is some(pattern) { found.push(pattern) }
+  }
+
+  prove every pattern in found {
+    is_steady(logged_starts(@history_of(pattern.pair)), steadiness)
+  }
+
+  prove every pair: Pair {
+    if is_steady(logged_starts(@history_of(pair)), steadiness) { pairs.has(pair) }
+  } by {
+    prove starts_a_pass(@history_of(pair), logged_starts(@history_of(pair))[0])
+  }
+
+  found
 }
 
 // Returns the next passes of every steady pair, in the order they start. A pass that would overlap

@@ -157,6 +157,17 @@ proof fn only_one_list_of_starts(starts: [Moment], history: [Contact]) {
   same_members_sorted(starts, logged_starts(history), (a, b) => a < b)
 }
 
+// The order of a history doesn't matter, and nor do repeats.
+pub proof fn same_entries_same_starts(one: [Contact], other: [Contact]) {
+  require every seen in one { other.has(seen) }
+  require every seen in other { one.has(seen) }
+  claim logged_starts(one) == logged_starts(other)
+
+  prove every time: Moment { starts_a_pass(one, time) == starts_a_pass(other, time) }
+
+  only_one_list_of_starts(logged_starts(one), other)
+}
+
 fn latest_steady_run(starts: [Moment], tolerance_percent: Percent) -> [Moment] {
   proved require are_rising(starts)
   claim result.size <= starts.size and result == starts[starts.size - result.size..]
