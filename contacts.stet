@@ -9,7 +9,7 @@ import ./contact
 import ./contact_csv { read_contacts }
 import ./contact_table { ContactTable }
 import ./hop
-import ./inference { is_within_history, next_passes }
+import ./inference { is_on_schedule, is_within_history, is_worst_case, next_passes }
 import ./periods { find_pattern, is_steady, logged_starts, same_entries_same_starts, starts_a_pass }
 import ./routing { Candidate, earliest_route }
 
@@ -130,6 +130,17 @@ pub fn Network.patterns(self, steadiness: Steadiness = Steadiness {}) -> List<Pa
   found
 }
 
+// Whether this is one of a steady pair's next passes, with nothing confirmed in its place.
+pub spec fn Network.predicts(self, predicted: Contact, options: Inference) -> Bool {
+  (any pattern: Pattern {
+    pattern.pair == predicted.pair
+      and @has_pattern(pattern, options.steadiness)
+      and is_on_schedule(predicted.start, pattern, options.passes_ahead)
+  })
+    and is_worst_case(predicted, @history_of(predicted.pair))
+    and every promised in @confirmed_contacts() { not predicted.overlaps(promised) }
+}
+
 // Returns the next passes of every steady pair, in the order they start. A pass that would overlap
 // a confirmed contact of its pair is left out, since the operator knows better.
 pub restricted fn Network.inferred_contacts(
@@ -137,6 +148,7 @@ pub restricted fn Network.inferred_contacts(
   options: Inference = Inference {},
 ) -> List<Contact> {
   weakens "These contacts are predictions, which nobody has confirmed and may not happen."
+  claim every predicted: Contact { result.has(predicted) == @predicts(predicted, options) }
   claim every predicted in result { is_within_history(predicted, @observed_contacts()) }
   claim every predicted in result {
     every promised in @confirmed_contacts() { not predicted.overlaps(promised) }
@@ -147,23 +159,42 @@ pub restricted fn Network.inferred_contacts(
 
 // Both marked calls go through this. If one called the other, importers would have to grant that.
 fn Network.infer(self, options: Inference) -> List<Contact> {
+  claim every predicted: Contact { result.has(predicted) == @predicts(predicted, options) }
   claim every predicted in result { is_within_history(predicted, @observed_contacts()) }
   claim every predicted in result {
     every promised in @confirmed_contacts() { not predicted.overlaps(promised) }
   }
 
   var inferred = List<Contact>()
-  for pair in @observed.all_pairs() {
-    history = @observed.of_pair(pair)
-    pattern = find_pattern(history, options.steadiness) else continue
-    booked = @confirmed.of_pair(pair)
-    for predicted in next_passes(history, pattern, options.passes_ahead) {
-      if not booked.any(promised => predicted.overlaps(promised)) { inferred.push(predicted) }
+  pairs = @observed.all_pairs()
+  for at, pair in pairs {
+    invariant every predicted: Contact {
+      inferred.has(predicted) == (pairs[..at].has(predicted.pair) and @predicts(predicted, options))
     }
+
+    inferred.append(@infer_pair(pair, options))
   }
 
   inferred.sort_by(predicted => predicted.start)
   inferred
+}
+
+fn Network.infer_pair(self, pair: Pair, options: Inference) -> List<Contact> {
+  claim every predicted: Contact {
+    result.has(predicted) == (predicted.pair == pair and @predicts(predicted, options))
+  }
+
+  history = @observed.of_pair(pair)
+  proof same_entries_same_starts(history, @history_of(pair))
+  pattern = find_pattern(history, options.steadiness) else return []
+  prove @has_pattern(pattern, options.steadiness) and pattern.pair == pair
+  prove every predicted: Contact {
+    is_worst_case(predicted, history) == is_worst_case(predicted, @history_of(pair))
+  }
+
+  booked = @confirmed.of_pair(pair)
+  next_passes(history, pattern, options.passes_ahead)
+    .filter(predicted => not booked.any(promised => predicted.overlaps(promised)))
 }
 
 // Returns the route over confirmed contacts on which the bundle arrives soonest, or none if there
@@ -193,6 +224,12 @@ pub restricted fn Network.route_with_inferred(
         :confirmed => @confirmed_contacts().has(leg.contact)
         :inferred => is_within_history(leg.contact, @observed_contacts())
       }
+    }
+  }
+
+  claim if result is some(route) {
+    every leg in route.hops {
+      if leg.basis == :inferred { @predicts(leg.contact, options) }
     }
   }
 

@@ -68,6 +68,16 @@ pub fn find_pattern(history: [Contact], steadiness: Steadiness) -> Pattern? {
     pattern.pair == history[0].pair and pattern.describes(logged_starts(history), steadiness)
   }
 
+  claim every other: Pattern {
+    if other.describes(logged_starts(history), steadiness) {
+      result is some(pattern)
+        and pattern.period == other.period
+        and pattern.last_start == other.last_start
+    }
+  } by {
+    only_one_run(other, logged_starts(history), steadiness)
+  }
+
   // A pass that's as short as the shortest one logged is over before the next is due.
   claim if result is some(pattern) {
     any seen in history { seen.end - seen.start < pattern.period }
@@ -82,6 +92,14 @@ pub fn find_pattern(history: [Contact], steadiness: Steadiness) -> Pattern? {
   period = (last_start - run[0]) / (run.size - 1)
   proof mean_gap_is_longer_than_a_pass(history, starts.size - run.size, starts.size - 1)
   Pattern { pair, period, passes: run.size, last_start }
+}
+
+// A pattern's run is the longest even one, so no other pattern fits the same starts.
+proof fn only_one_run(pattern: Pattern, starts: [Moment], steadiness: Steadiness) {
+  require pattern.describes(starts, steadiness)
+  claim every count: Int {
+    ends_evenly(starts, count, steadiness.tolerance_percent) == (count <= pattern.passes)
+  }
 }
 
 proof fn mean_gap_is_longer_than_a_pass(history: [Contact], first: Int, last: Int) {
