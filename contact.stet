@@ -68,3 +68,14 @@ pub fn Contact.overlaps(self, other: Contact) -> Bool {
 
   @pair == other.pair and @start < other.end and other.start < @end
 }
+
+pub spec fn are_in_start_order(contacts: [Contact]) -> Bool {
+  every i in 1..contacts.size { contacts[i - 1].start <= contacts[i].start }
+}
+
+// No pair has two contacts at once, so none of its capacity is counted twice.
+pub spec fn are_apart(contacts: [Contact]) -> Bool {
+  every i in 0..contacts.size {
+    every j in 0..contacts.size { i == j or not contacts[i].overlaps(contacts[j]) }
+  }
+}

@@ -18,6 +18,9 @@ pub type ContactTable {
     }
   }
   claim every pair, id in @pair_ids { @pairs.get(id) == pair }
+  claim every id: Id<Pair> {
+    if @pairs.get(id) is some(pair) { @pair_ids.get(pair) == id }
+  }
 
 pub fn ContactTable.new() -> ContactTable {
   claim result.all().is_empty()
@@ -29,8 +32,12 @@ pub fn ContactTable.all(self) -> [Contact] { @contacts.values }
 
 pub fn ContactTable.all_pairs(self) -> [Pair] {
   claim every contact in @all() { result.has(contact.pair) }
+  claim every j in 0..result.size {
+    every i in 0..j { result[i] != result[j] }
+  }
 
   prove every at in 0..@all().size { @contacts.get(@contacts.id_at(at)) == @all()[at] }
+  prove every at in 0..@pairs.values.size { @pairs.get(@pairs.id_at(at)) == @pairs.values[at] }
   @pairs.values
 }
 

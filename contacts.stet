@@ -5,7 +5,7 @@ pub module
 
 must only panic explicitly
 
-import ./contact
+import ./contact { are_apart, are_in_start_order }
 import ./contact_csv { read_contacts }
 import ./contact_table { ContactTable }
 import ./hop
@@ -154,6 +154,8 @@ pub restricted fn Network.inferred_contacts(
     every promised in @confirmed_contacts() { not predicted.overlaps(promised) }
   }
 
+  claim are_in_start_order(result) and are_apart(result)
+
   @infer(options)
 }
 
@@ -165,12 +167,16 @@ fn Network.infer(self, options: Inference) -> List<Contact> {
     every promised in @confirmed_contacts() { not predicted.overlaps(promised) }
   }
 
+  claim are_in_start_order(result) and are_apart(result)
+
   var inferred = List<Contact>()
   pairs = @observed.all_pairs()
   for at, pair in pairs {
     invariant every predicted: Contact {
       inferred.has(predicted) == (pairs[..at].has(predicted.pair) and @predicts(predicted, options))
     }
+
+    invariant are_apart(inferred)
 
     inferred.append(@infer_pair(pair, options))
   }
@@ -183,6 +189,8 @@ fn Network.infer_pair(self, pair: Pair, options: Inference) -> List<Contact> {
   claim every predicted: Contact {
     result.has(predicted) == (predicted.pair == pair and @predicts(predicted, options))
   }
+
+  claim are_apart(result)
 
   history = @observed.of_pair(pair)
   proof same_entries_same_starts(history, @history_of(pair))
