@@ -96,6 +96,7 @@ pub spec fn Network.has_pattern(self, pattern: Pattern, steadiness: Steadiness) 
 
 // Returns the pairs whose passes repeat with a steady period, in the order they were first logged.
 pub fn Network.patterns(self, steadiness: Steadiness = Steadiness {}) -> List<Pattern> {
+  claim terminates
   claim every pattern in result { @has_pattern(pattern, steadiness) }
   claim every pair: Pair {
     is_steady(logged_starts(@history_of(pair)), steadiness)
@@ -148,6 +149,7 @@ pub restricted fn Network.inferred_contacts(
   options: Inference = Inference {},
 ) -> List<Contact> {
   weakens "These contacts are predictions, which nobody has confirmed and may not happen."
+  claim terminates
   claim every predicted: Contact { result.has(predicted) == @predicts(predicted, options) }
   claim every predicted in result { is_within_history(predicted, @observed_contacts()) }
   claim every predicted in result {
@@ -208,6 +210,7 @@ fn Network.infer_pair(self, pair: Pair, options: Inference) -> List<Contact> {
 // Returns the route over confirmed contacts on which the bundle arrives soonest, or none if there
 // isn't one. It reserves nothing, so two bundles may be given the same part of a contact.
 pub fn Network.route(self, bundle: Bundle) -> Route? {
+  claim terminates
   claim if result is some(route) { route.is_in_time_order(bundle) and route.delivers(bundle) }
   claim if result is some(route) {
     every leg in route.hops {
@@ -225,6 +228,7 @@ pub restricted fn Network.route_with_inferred(
   options: Inference = Inference {},
 ) -> Route? {
   weakens "The route may rely on predictions, which nobody has confirmed and may not happen."
+  claim terminates
   claim if result is some(route) { route.is_in_time_order(bundle) and route.delivers(bundle) }
   claim if result is some(route) {
     every leg in route.hops {

@@ -39,6 +39,7 @@ type Step { hop: Hop, previous: Size? }
 type Arrival { time: Moment, step: Size }
 
 pub fn earliest_route(candidates: [Candidate], bundle: Bundle) -> Route? {
+  claim terminates
   claim if result is some(route) { route.is_in_time_order(bundle) and route.delivers(bundle) }
   claim if result is some(route) {
     every hop in route.hops { is_offered(hop, candidates) }
@@ -52,9 +53,15 @@ pub fn earliest_route(candidates: [Candidate], bundle: Bundle) -> Route? {
     // This is why the chain behind any step is a valid route, in whatever order they're explored.
     invariant are_sound(steps, candidates, bundle)
 
+    // Each round takes one arrival, and an arrival is only added by using up a departure.
+    decreases arrivals.size + count_of(untried)
+
     known = steps.size
     add_steps(edit steps, edit untried, previous, candidates, bundle)
+    spec waiting = arrivals.size
     for step in known..steps.size {
+      invariant arrivals.size == waiting + step - known
+
       arrivals.push(Arrival { time: steps[step].hop.end, step }, is_sooner)
     }
 
@@ -103,14 +110,17 @@ fn add_steps(
   proved require are_sound(steps, candidates, bundle)
   claim are_sound(steps, candidates, bundle)
   claim steps.size >= old steps.size
+  claim steps.size + count_of(untried) <= old steps.size + count_of(old untried)
 
   before: Hop? = if previous is some(at) { steps[at].hop } else { none }
   node = before?.to else bundle.source
   ready = before?.end else bundle.created
   edit waiting = untried.get(node) else return
+  spec at_first = waiting.size
   while waiting.last() is some(at) {
     invariant are_sound(steps, candidates, bundle)
     invariant (old steps).is_prefix_of(steps)
+    invariant steps.size + waiting.size <= old steps.size + at_first
 
     Candidate { contact, basis } = candidate_at(candidates, at)
     if before is some(hop) and not may_relay(hop, max(ready, contact.start)) { break }
@@ -170,4 +180,8 @@ spec fn are_sound(steps: [Step], candidates: [Candidate], bundle: Bundle) -> Boo
         step.hop.from == bundle.source
       }
   }
+}
+
+spec fn count_of(untried: Map<Node, List<Size>>) -> Int {
+  untried.values().sum(waiting => waiting.size)
 }
