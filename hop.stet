@@ -40,6 +40,16 @@ pub fn earliest_hop(
       and hop.basis == basis
   }
 
+  // No hop that the bundle could take over this contact ends sooner.
+  claim every other: Hop {
+    if other.contact == contact
+        and other.from == from
+        and other.start >= ready
+        and other.fits(size) {
+      result is some(hop) and hop.to == other.to and hop.end <= other.end
+    }
+  }
+
   to = try contact.pair.peer_of(from)
   start = max(ready, contact.start)
   needed = try transfer_time(contact, size)
@@ -52,6 +62,10 @@ fn transfer_time(contact: Contact, size: BundleSize) -> Duration? {
   claim (result is none) == (size > contact.volume)
   claim if result is some(needed) {
     needed > 0s and needed.micros() * contact.volume >= size * contact.duration().micros()
+  }
+
+  claim if result is some(needed) {
+    (needed.micros() - 1) * contact.volume < size * contact.duration().micros()
   }
 
   if size > contact.volume { return none }
