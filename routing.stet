@@ -4,6 +4,8 @@
 // brought the bundle ends, so a later arrival over a longer contact can lead on where an earlier
 // one can't.
 
+part proofs/routing
+
 import ./contact { Contact, Node }
 import ./hop { Basis, Bundle, Hop, earliest_hop }
 
@@ -160,28 +162,4 @@ pub spec fn is_offered(hop: Hop, candidates: [Candidate]) -> Bool {
   any candidate in candidates {
     candidate.contact == hop.contact and candidate.basis == hop.basis
   }
-}
-
-spec fn is_usable(hop: Hop, candidates: [Candidate], bundle: Bundle) -> Bool {
-  hop.fits(bundle.size) and bundle.created <= hop.start and is_offered(hop, candidates)
-}
-
-spec fn follows(hop: Hop, before: Hop) -> Bool {
-  hop.from == before.to and before.end <= hop.start < before.contact.end
-}
-
-// Every step is usable, and either leaves the source or follows an earlier step.
-spec fn are_sound(steps: [Step], candidates: [Candidate], bundle: Bundle) -> Bool {
-  every at, step in steps {
-    is_usable(step.hop, candidates, bundle)
-      and if step.previous is some(previous) {
-        previous < at and follows(step.hop, steps[previous].hop)
-      } else {
-        step.hop.from == bundle.source
-      }
-  }
-}
-
-spec fn count_of(untried: Map<Node, List<Size>>) -> Int {
-  untried.values().sum(waiting => waiting.size)
 }
