@@ -53,6 +53,10 @@ pub fn earliest_hop(
   to = try contact.pair.peer_of(from)
   start = max(ready, contact.start)
   needed = try transfer_time(contact, size)
+  prove every other: Hop {
+    if other.contact == contact and other.fits(size) { needed <= other.end - other.start }
+  }
+
   if needed > contact.end - start { return none }
   Hop { from, to, start, end: start + needed, contact, basis }
 }
@@ -65,7 +69,9 @@ fn transfer_time(contact: Contact, size: BundleSize) -> Duration? {
   }
 
   claim if result is some(needed) {
-    (needed.micros() - 1) * contact.volume < size * contact.duration().micros()
+    every enough: Duration {
+      if enough.micros() * contact.volume >= size * contact.duration().micros() { needed <= enough }
+    }
   }
 
   if size > contact.volume { return none }
