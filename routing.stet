@@ -34,6 +34,13 @@ pub spec fn Route.delivers(self, bundle: Bundle) -> Bool {
     }
 }
 
+// Whether this is a route that the bundle could take over these candidates.
+pub spec fn is_possible(route: Route, candidates: [Candidate], bundle: Bundle) -> Bool {
+  route.is_in_time_order(bundle)
+    and route.delivers(bundle)
+    and every hop in route.hops { is_offered(hop, candidates) }
+}
+
 // A hop that the search has found, and the position of the step before it.
 type Step { hop: Hop, previous: Size? }
 
@@ -47,6 +54,12 @@ pub fn earliest_route(candidates: [Candidate], bundle: Bundle) -> Route? {
     every hop in route.hops { is_offered(hop, candidates) }
   }
 
+  claim every other: Route {
+    if is_possible(other, candidates, bundle) {
+      result is some(route) and route.arrival <= other.arrival
+    }
+  }
+
   if bundle.source == bundle.destination { return Route { hops: [], arrival: bundle.created } }
 
   var untried = departures(candidates), steps = List<Step>(), arrivals = Heap<Arrival>()
@@ -55,20 +68,55 @@ pub fn earliest_route(candidates: [Candidate], bundle: Bundle) -> Route? {
     // This is why the chain behind any step is a valid route, in whatever order they're explored.
     invariant are_sound(steps, candidates, bundle)
 
+    invariant are_latest_first(untried, candidates)
+    invariant misses_nothing(
+      steps,
+      untried,
+      ready_after(previous, steps, bundle),
+      candidates,
+      bundle,
+    )
+    invariant is_queue(arrivals.items(), steps, ready_after(previous, steps, bundle))
+    invariant if previous is some(at) {
+      at < steps.size
+        and steps[at].hop.to != bundle.destination
+        and is_explored(none, steps, candidates, bundle)
+    }
+
+    invariant every at in 0..steps.size {
+      previous == at
+        or is_queued(at, arrivals.items())
+        or is_settled(steps[at].hop, steps, candidates, bundle)
+    }
+
     // Each round takes one arrival, and an arrival is only added by using up a departure.
     decreases arrivals.size + count_of(untried)
 
+    spec before = steps
+    spec now = ready_after(previous, steps, bundle)
     known = steps.size
     add_steps(edit steps, edit untried, previous, candidates, bundle)
-    spec waiting = arrivals.size
-    for step in known..steps.size {
-      invariant arrivals.size == waiting + step - known
-
-      arrivals.push(Arrival { time: steps[step].hop.end, step }, is_sooner)
+    proof explored_stays(before, steps, candidates, bundle)
+    prove every at in 0..known {
+      is_queued(at, arrivals.items()) or is_settled(steps[at].hop, steps, candidates, bundle)
     }
 
-    next = (try arrivals.pop(is_sooner)).step
-    if next >= steps.size { panic("every arrival is one of the steps") }
+    queue_steps(edit arrivals, steps, known, proof_only(now))
+    prove every at in 0..steps.size {
+      is_queued(at, arrivals.items()) or is_settled(steps[at].hop, steps, candidates, bundle)
+    }
+
+    // No route arrives before the soonest step that's queued, and there's none if no step is.
+    spec queued = arrivals.items()
+    prove every other: Route {
+      if is_possible(other, candidates, bundle) {
+        any arrival in queued { arrival.time <= other.arrival }
+      }
+    } by {
+      passes_through_queue(other, queued, steps, now, candidates, bundle)
+    }
+
+    next = try next_step(edit arrivals, steps, proof_only(now))
     if steps[next].hop.to == bundle.destination {
       return trace_back(steps, next, candidates, bundle)
     }
@@ -77,15 +125,82 @@ pub fn earliest_route(candidates: [Candidate], bundle: Bundle) -> Route? {
   }
 }
 
+fn queue_steps(edit arrivals: Heap<Arrival>, steps: [Step], first: Size, now: ProofOnly<Moment>) {
+  proved require first <= steps.size and is_queue(arrivals.items(), steps, now)
+  proved require every at in first..steps.size { steps[at].hop.end >= now }
+  claim is_queue(arrivals.items(), steps, now)
+  claim arrivals.size == old arrivals.size + steps.size - first
+  claim every at in 0..steps.size {
+    if at >= first or is_queued(at, (old arrivals).items()) { is_queued(at, arrivals.items()) }
+  }
+
+  for step in first..steps.size {
+    invariant is_queue(arrivals.items(), steps, now)
+    invariant arrivals.size == old arrivals.size + step - first
+    invariant every at in 0..step {
+      if at >= first or is_queued(at, (old arrivals).items()) { is_queued(at, arrivals.items()) }
+    }
+
+    arrivals.push(Arrival { time: steps[step].hop.end, step }, is_sooner)
+  }
+}
+
+fn next_step(edit arrivals: Heap<Arrival>, steps: [Step], now: ProofOnly<Moment>) -> Size? {
+  proved require is_queue(arrivals.items(), steps, now)
+  claim (result is none) == (old arrivals.size == 0)
+  claim if result is some(next) {
+    next < steps.size
+      and arrivals.size == old arrivals.size - 1
+      and steps[next].hop.end >= now
+      and is_queue(arrivals.items(), steps, steps[next].hop.end)
+      and (every arrival in (old arrivals).items() { steps[next].hop.end <= arrival.time })
+      and every at in 0..steps.size {
+        if is_queued(at, (old arrivals).items()) { at == next or is_queued(at, arrivals.items()) }
+      }
+  }
+
+  arrivals.pop(is_sooner)?.step
+}
+
 fn is_sooner(a: Arrival, b: Arrival) -> Bool { (a.time, a.step) < (b.time, b.step) }
 
 // Lists the positions of each node's candidates, with the one that starts first at the end.
 fn departures(candidates: [Candidate]) -> Map<Node, List<Size>> {
+  claim are_latest_first(result, candidates)
+  claim every at, candidate in candidates {
+    waiting_at(result, candidate.contact.pair.first).has(at)
+      and waiting_at(result, candidate.contact.pair.second).has(at)
+  }
+
   var by_start = List.filled_by(candidates.size, at => (candidates[at].contact.start, at))
+  prove every at in 0..candidates.size { by_start[at].1 == at }
   by_start.sort()
+  prove every entry in by_start {
+    0 <= entry.1 < candidates.size and candidates[entry.1].contact.start == entry.0
+  }
+
+  prove every at in 0..candidates.size {
+    any entry in by_start { entry.1 == at }
+  }
+
+  prove every j in 0..by_start.size {
+    every i in 0..j { by_start[i].0 <= by_start[j].0 }
+  }
 
   var by_node = Map<Node, List<Size>>()
-  for (_, at) in reverse by_start {
+  for done, (_, at) in reverse by_start {
+    invariant are_latest_first(by_node, candidates)
+    invariant every _, waiting in by_node {
+      every listed in waiting {
+        every i in 0..done { by_start[i].0 <= candidates[listed].contact.start }
+      }
+    }
+
+    invariant every i in done..by_start.size {
+      waiting_at(by_node, candidates[by_start[i].1].contact.pair.first).has(by_start[i].1)
+        and waiting_at(by_node, candidates[by_start[i].1].contact.pair.second).has(by_start[i].1)
+    }
+
     pair = candidate_at(candidates, at).contact.pair
     by_node.get_or_insert(pair.first, []).push(at)
     by_node.get_or_insert(pair.second, []).push(at)
@@ -110,8 +225,22 @@ fn add_steps(
 ) {
   require if previous is some(at) { at < steps.size }
   proved require are_sound(steps, candidates, bundle)
+  proved require are_latest_first(untried, candidates)
+  spec now = ready_after(previous, old steps, bundle)
+  proved require misses_nothing(
+    steps,
+    untried,
+    ready_after(previous, steps, bundle),
+    candidates,
+    bundle,
+  )
   claim are_sound(steps, candidates, bundle)
   claim steps.size >= old steps.size
+  claim (old steps).is_prefix_of(steps)
+  claim every at in old steps.size..steps.size { steps[at].hop.end >= now }
+  claim are_latest_first(untried, candidates)
+  claim misses_nothing(steps, untried, now, candidates, bundle)
+  claim is_explored(hop_of(previous, old steps), steps, candidates, bundle)
   claim steps.size + count_of(untried) <= old steps.size + count_of(old untried)
 
   before: Hop? = if previous is some(at) { steps[at].hop } else { none }
@@ -123,14 +252,41 @@ fn add_steps(
     invariant are_sound(steps, candidates, bundle)
     invariant (old steps).is_prefix_of(steps)
     invariant steps.size + waiting.size <= old steps.size + at_first
+    invariant every added in old steps.size..steps.size { steps[added].hop.end >= ready }
+    invariant is_latest_first(waiting, candidates)
+    invariant every hop: Hop {
+      if is_usable(hop, candidates, bundle) and hop.start >= ready and hop.from == node {
+        is_matched(hop, steps) or is_waiting(hop, waiting, candidates)
+      }
+    }
 
     Candidate { contact, basis } = candidate_at(candidates, at)
     if before is some(hop) and not may_relay(hop, max(ready, contact.start)) { break }
+    spec steps_before = steps
+    spec waiting_before = waiting
     _ = waiting.pop()
     if earliest_hop(contact, basis, node, ready, bundle.size) is some(hop) {
       steps.push(Step { hop, previous })
     }
+
+    proof matches_stay(steps_before, steps)
+    prove every hop: Hop {
+      if is_usable(hop, candidates, bundle)
+          and hop.start >= ready
+          and hop.from == node
+          and hop.contact == contact {
+        is_matched(hop, steps)
+      }
+    }
+
+    prove every hop: Hop {
+      if is_waiting(hop, waiting_before, candidates) {
+        hop.contact == contact or is_waiting(hop, waiting, candidates)
+      }
+    }
   }
+
+  proof matches_stay(old steps, steps)
 }
 
 // Whether a relay that got a bundle by this hop may start to send it on at this time.
@@ -141,6 +297,7 @@ fn trace_back(steps: [Step], last: Size, candidates: [Candidate], bundle: Bundle
   proved require are_sound(steps, candidates, bundle) and steps[last].hop.to == bundle.destination
   claim terminates
   claim result.is_in_time_order(bundle) and result.delivers(bundle)
+  claim result.arrival == steps[last].hop.end
   claim every hop in result.hops { is_offered(hop, candidates) }
 
   var hops: List<Hop> = [steps[last].hop], at = last

@@ -25,3 +25,133 @@ spec fn are_sound(steps: [Step], candidates: [Candidate], bundle: Bundle) -> Boo
 spec fn count_of(untried: Map<Node, List<Size>>) -> Int {
   untried.values().sum(waiting => waiting.size)
 }
+
+spec fn waiting_at(untried: Map<Node, List<Size>>, node: Node) -> [Size] {
+  if untried.get(node) is some(waiting) { waiting } else { [] }
+}
+
+// These are positions of candidates, with the one that starts first at the end.
+spec fn is_latest_first(waiting: [Size], candidates: [Candidate]) -> Bool {
+  (every at in waiting { at < candidates.size }) and every j in 0..waiting.size {
+    every i in 0..j {
+      candidates[waiting[j]].contact.start <= candidates[waiting[i]].contact.start
+    }
+  }
+}
+
+spec fn are_latest_first(untried: Map<Node, List<Size>>, candidates: [Candidate]) -> Bool {
+  every _, waiting in untried { is_latest_first(waiting, candidates) }
+}
+
+spec fn is_waiting(hop: Hop, waiting: [Size], candidates: [Candidate]) -> Bool {
+  any at in waiting {
+    at < candidates.size and candidates[at].contact == hop.contact
+  }
+}
+
+// Some step crosses the hop's contact in the same direction, and arrives no later. Whatever can
+// follow the hop can then follow that step.
+spec fn is_matched(hop: Hop, steps: [Step]) -> Bool {
+  any step in steps {
+    step.hop.contact == hop.contact and step.hop.to == hop.to and step.hop.end <= hop.end
+  }
+}
+
+// Each hop that could start from now on is matched already, or its contact is still to be tried.
+spec fn misses_nothing(
+  steps: [Step],
+  untried: Map<Node, List<Size>>,
+  now: Moment,
+  candidates: [Candidate],
+  bundle: Bundle,
+) -> Bool {
+  every hop: Hop {
+    if is_usable(hop, candidates, bundle) and hop.start >= now {
+      is_matched(hop, steps) or is_waiting(hop, waiting_at(untried, hop.from), candidates)
+    }
+  }
+}
+
+// When the bundle can go on from a step, or from the source if there's none.
+spec fn ready_after(previous: Size?, steps: [Step], bundle: Bundle) -> Moment {
+  if previous is some(at) and at < steps.size { steps[at].hop.end } else { bundle.created }
+}
+
+// Each hop that can follow this one is matched, or each that can leave the source if there's none.
+spec fn is_explored(before: Hop?, steps: [Step], candidates: [Candidate], bundle: Bundle) -> Bool {
+  every hop: Hop {
+    if is_usable(hop, candidates, bundle)
+        and (if before is some(received) {
+          follows(hop, received)
+        } else {
+          hop.from == bundle.source
+        }) {
+      is_matched(hop, steps)
+    }
+  }
+}
+
+spec fn hop_of(previous: Size?, steps: [Step]) -> Hop? {
+  if previous is some(at) and at < steps.size { steps[at].hop } else { none }
+}
+
+proof fn matches_stay(before: [Step], after: [Step]) {
+  require before.is_prefix_of(after)
+  claim every hop: Hop {
+    if is_matched(hop, before) { is_matched(hop, after) }
+  }
+}
+
+// The arrivals are a heap of steps, none of which ends before now.
+spec fn is_queue(arrivals: [Arrival], steps: [Step], now: Moment) -> Bool {
+  is_heap(arrivals, is_sooner) and every arrival in arrivals {
+    arrival.step < steps.size
+      and arrival.time == steps[arrival.step].hop.end
+      and arrival.time >= now
+  }
+}
+
+spec fn is_queued(step: Int, arrivals: [Arrival]) -> Bool {
+  any arrival in arrivals { arrival.step == step }
+}
+
+// The search has gone on from this hop, since it isn't the end of a route.
+spec fn is_settled(hop: Hop, steps: [Step], candidates: [Candidate], bundle: Bundle) -> Bool {
+  hop.to != bundle.destination and is_explored(hop, steps, candidates, bundle)
+}
+
+proof fn explored_stays(before: [Step], after: [Step], candidates: [Candidate], bundle: Bundle) {
+  require before.is_prefix_of(after)
+  claim every from: Hop? {
+    if is_explored(from, before, candidates, bundle) {
+      is_explored(from, after, candidates, bundle)
+    }
+  }
+
+  matches_stay(before, after)
+}
+
+// Follow any route from its source. Each hop is matched by a step, until one of those is still
+// queued. That has to happen by the last hop, since no step at the destination is settled.
+proof fn passes_through_queue(
+  route: Route,
+  arrivals: [Arrival],
+  steps: [Step],
+  now: Moment,
+  candidates: [Candidate],
+  bundle: Bundle,
+) {
+  require is_possible(route, candidates, bundle) and bundle.source != bundle.destination
+  require is_queue(arrivals, steps, now) and is_explored(none, steps, candidates, bundle)
+  require every at in 0..steps.size {
+    is_queued(at, arrivals) or is_settled(steps[at].hop, steps, candidates, bundle)
+  }
+
+  claim any arrival in arrivals { arrival.time <= route.arrival }
+
+  prove every hop in route.hops { is_usable(hop, candidates, bundle) }
+  prove every i in 0..route.hops.size {
+    is_matched(route.hops[i], steps)
+      or any arrival in arrivals { arrival.time <= route.hops[i].end }
+  }
+}
