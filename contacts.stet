@@ -11,7 +11,7 @@ import ./contact_table { ContactTable }
 import ./hop
 import ./inference { is_on_schedule, is_within_history, is_worst_case, next_passes }
 import ./periods { find_pattern, is_steady, logged_starts, same_entries_same_starts, starts_a_pass }
-import ./routing { Candidate, earliest_route }
+import ./routing { Candidate, earliest_route, is_possible }
 
 pub type Volume = contact.Volume
 
@@ -207,6 +207,23 @@ fn Network.infer_pair(self, pair: Pair, options: Inference) -> List<Contact> {
     .filter(predicted => not booked.any(promised => predicted.overlaps(promised)))
 }
 
+// Whether each hop is on a confirmed contact, and says so.
+pub spec fn Network.is_confirmed(self, route: Route) -> Bool {
+  every leg in route.hops {
+    leg.basis == :confirmed and @confirmed_contacts().has(leg.contact)
+  }
+}
+
+// Whether each hop is on a confirmed contact or a predicted one, and says which.
+pub spec fn Network.is_expected(self, route: Route, options: Inference) -> Bool {
+  every leg in route.hops {
+    match leg.basis {
+      :confirmed => @confirmed_contacts().has(leg.contact)
+      :inferred => @predicts(leg.contact, options)
+    }
+  }
+}
+
 // Returns the route over confirmed contacts on which the bundle arrives soonest, or none if there
 // isn't one. It reserves nothing, so two bundles may be given the same part of a contact.
 pub fn Network.route(self, bundle: Bundle) -> Route? {
@@ -218,7 +235,20 @@ pub fn Network.route(self, bundle: Bundle) -> Route? {
     }
   }
 
-  earliest_route(candidates_for(bundle, @confirmed_contacts(), :confirmed), bundle)
+  claim every other: Route {
+    if other.is_in_time_order(bundle) and other.delivers(bundle) and @is_confirmed(other) {
+      result is some(route) and route.arrival <= other.arrival
+    }
+  }
+
+  candidates = candidates_for(bundle, @confirmed_contacts(), :confirmed)
+  prove every other: Route {
+    if other.is_in_time_order(bundle) and other.delivers(bundle) and @is_confirmed(other) {
+      is_possible(other, candidates, bundle)
+    }
+  }
+
+  earliest_route(candidates, bundle)
 }
 
 // Like route, but may also use what inferred_contacts returns. Each hop says which kind it's on.
@@ -239,20 +269,32 @@ pub restricted fn Network.route_with_inferred(
     }
   }
 
-  claim if result is some(route) {
-    every leg in route.hops {
-      if leg.basis == :inferred { @predicts(leg.contact, options) }
+  claim if result is some(route) { @is_expected(route, options) }
+  claim every other: Route {
+    if other.is_in_time_order(bundle) and other.delivers(bundle) and @is_expected(other, options) {
+      result is some(route) and route.arrival <= other.arrival
     }
   }
 
   confirmed = candidates_for(bundle, @confirmed_contacts(), :confirmed)
   inferred = candidates_for(bundle, @infer(options), :inferred)
+  prove every other: Route {
+    if other.is_in_time_order(bundle) and other.delivers(bundle) and @is_expected(other, options) {
+      is_possible(other, confirmed + inferred, bundle)
+    }
+  }
+
   earliest_route(confirmed + inferred, bundle)
 }
 
 // Contacts that are already over are left out, since a network keeps them all.
 fn candidates_for(bundle: Bundle, contacts: [Contact], basis: Basis) -> List<Candidate> {
   claim every candidate in result { candidate.basis == basis and contacts.has(candidate.contact) }
+  claim every each in contacts {
+    if each.end > bundle.created {
+      any candidate in result { candidate.contact == each and candidate.basis == basis }
+    }
+  }
 
   contacts.filter(each => each.end > bundle.created).map(each => Candidate { contact: each, basis })
 }
