@@ -97,6 +97,7 @@ pub spec fn Network.has_pattern(self, pattern: Pattern, steadiness: Steadiness) 
 // Returns the pairs whose passes repeat with a steady period, in the order they were first logged.
 pub fn Network.patterns(self, steadiness: Steadiness = Steadiness {}) -> List<Pattern> {
   claim terminates
+  claim never panics
   claim every pattern in result { @has_pattern(pattern, steadiness) }
   claim every pair: Pair {
     is_steady(logged_starts(@history_of(pair)), steadiness)
@@ -150,6 +151,7 @@ pub restricted fn Network.inferred_contacts(
 ) -> List<Contact> {
   weakens "These contacts are predictions, which nobody has confirmed and may not happen."
   claim terminates
+  claim never panics
   claim every predicted: Contact { result.has(predicted) == @predicts(predicted, options) }
   claim every predicted in result { is_within_history(predicted, @observed_contacts()) }
   claim every predicted in result {
@@ -228,6 +230,7 @@ pub spec fn Network.is_expected(self, route: Route, options: Inference) -> Bool 
 // isn't one. It reserves nothing, so two bundles may be given the same part of a contact.
 pub fn Network.route(self, bundle: Bundle) -> Route? {
   claim terminates
+  claim never panics
   claim if result is some(route) { route.is_in_time_order(bundle) and route.delivers(bundle) }
   claim if result is some(route) {
     every leg in route.hops {
@@ -259,6 +262,7 @@ pub restricted fn Network.route_with_inferred(
 ) -> Route? {
   weakens "The route may rely on predictions, which nobody has confirmed and may not happen."
   claim terminates
+  claim never panics
   claim if result is some(route) { route.is_in_time_order(bundle) and route.delivers(bundle) }
   claim if result is some(route) {
     every leg in route.hops {
