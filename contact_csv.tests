@@ -1,3 +1,5 @@
+import random
+import ./contact { Volume }
 import ./helpers { pass }
 
 const header = "node_a,node_b,start,end,bytes\n"
@@ -48,4 +50,51 @@ test "broken CSV is refused with its line" {
 test "no text causes a panic" (text: Text) {
   _ = complaint(text)
   _ = complaint("{header}{text}")
+}
+
+test "a byte order mark and empty lines are allowed, as a spreadsheet may write them" {
+  expect read_contacts("\u{feff}{header}\n{good_row}\n") == [pass("ground", "sat", 10, 60, 500)]
+}
+
+test "a row that could be read in two ways is refused" {
+  twice = "node_a,node_b,start,end,bytes, bytes\n"
+  expect complaint(twice) == "line 1: two columns have the same name"
+
+  times = "1970-01-01T00:00:10Z,1970-01-01T00:01:00Z"
+  expect read_contacts("{header}a,b,{times},5,000") fails ReadError { line: 2, .. }
+
+  no_offset = "a,b,1970-01-01T00:00:10,1970-01-01T00:01:00,5"
+  expect complaint("{header}{no_offset}") == "line 2: start isn't an RFC 3339 time"
+}
+
+// Each name is given as a contact has it, and as a cell spells it.
+table Name | node: Str   | spelled: Str {
+  lower    | "sat"       | "sat"
+  upper    | "Sat"       | " Sat "
+  comma    | "sat, 2"    | "\"sat, 2\""
+  quote    | "\"sat\" 3" | "\"\"\"sat\"\" 3\""
+  accent   | "tromsø"    | "tromsø"
+}
+
+// The start is in seconds, and the length in microseconds.
+type Row { a: Name, b: Name, start: i32, length: Int where 1 <= it < 1_000_000, volume: Volume }
+
+test "every row reads back exactly, in order and even if it's a repeat" (
+  rows: List<Row>,
+  seed: u64,
+) {
+  var order = [0, 1, 2, 3, 4], rng = random.new(seed)
+  rng.shuffle(edit order)
+  var lines: List<List<Text>> = [["node_a", "node_b", "start", "end", "bytes"]]
+  var expected = List<Contact>()
+  for row in rows + rows {
+    if row.a == row.b { continue }
+    start = Moment.from_seconds(row.start)
+    end = "{start}".replace(".000Z", ".{row.length.zero_pad(6)}Z")
+    lines.push([row.a.spelled, row.b.spelled, "{start}", end, "{row.volume}"])
+    expected.push(Contact(row.a.node, row.b.node, start, start + row.length * 1us, row.volume))
+  }
+
+  text = lines.map(cells => order.map(at => cells[at]).join(",")).join("\n")
+  expect read_contacts(text) == expected
 }
