@@ -10,7 +10,7 @@ import ./contact_csv { read_contacts }
 import ./contact_table { ContactTable }
 import ./hop
 import ./inference { is_on_schedule, is_within_history, is_worst_case, next_passes }
-import ./periods { find_pattern, is_steady, logged_starts, same_entries_same_starts, starts_a_pass }
+import ./periods { find_pattern, is_steady, logged_starts, same_entries_same_starts }
 import ./routing { Candidate, earliest_route, is_possible }
 
 pub type Volume = contact.Volume
@@ -107,7 +107,6 @@ pub fn Network.patterns(self, steadiness: Steadiness = Steadiness {}) -> List<Pa
   var found = List<Pattern>()
   pairs = @observed.all_pairs()
   for at, pair in pairs {
-    invariant every pattern in found { @has_pattern(pattern, steadiness) }
     invariant every done in pairs[..at] {
       if is_steady(logged_starts(@history_of(done)), steadiness) {
         any pattern in found { pattern.pair == done }
@@ -119,14 +118,8 @@ pub fn Network.patterns(self, steadiness: Steadiness = Steadiness {}) -> List<Pa
     if find_pattern(history, steadiness) is some(pattern) { found.push(pattern) }
   }
 
-  prove every pattern in found {
-    is_steady(logged_starts(@history_of(pattern.pair)), steadiness)
-  }
-
   prove every pair: Pair {
     if is_steady(logged_starts(@history_of(pair)), steadiness) { pairs.has(pair) }
-  } by {
-    prove starts_a_pass(@history_of(pair), logged_starts(@history_of(pair))[0])
   }
 
   found
@@ -244,14 +237,7 @@ pub fn Network.route(self, bundle: Bundle) -> Route? {
     }
   }
 
-  candidates = candidates_for(bundle, @confirmed_contacts(), :confirmed)
-  prove every other: Route {
-    if other.is_in_time_order(bundle) and other.delivers(bundle) and @is_confirmed(other) {
-      is_possible(other, candidates, bundle)
-    }
-  }
-
-  earliest_route(candidates, bundle)
+  earliest_route(candidates_for(bundle, @confirmed_contacts(), :confirmed), bundle)
 }
 
 // Like route, but may also use what inferred_contacts returns. Each hop says which kind it's on.

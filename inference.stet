@@ -57,7 +57,6 @@ pub fn next_passes(history: [Contact], pattern: Pattern, passes_ahead: Size) -> 
 
     invariant any one in history { volume == one.volume }
     invariant any one in history { duration == one.duration() }
-    invariant any one in history { last_end == one.end }
 
     volume = min(volume, seen.volume)
     duration = min(duration, seen.duration())
@@ -75,11 +74,6 @@ pub fn next_passes(history: [Contact], pattern: Pattern, passes_ahead: Size) -> 
   var passes = List<Contact>(), start = pattern.last_start
   for done in 0..passes_ahead {
     invariant start.micros() == pattern.last_start.micros() + done * pattern.period.micros()
-    invariant every predicted in passes { predicted.start <= start }
-    invariant every j in 0..passes.size {
-      every i in 0..j { passes[j].start - passes[i].start >= pattern.period }
-    }
-
     invariant every predicted in passes {
       is_on_schedule(predicted.start, pattern, done) and is_worst_case(predicted, history)
     }

@@ -15,12 +15,12 @@ pub data Pattern { pair: Pair, period: Duration, passes: Int, last_start: Moment
 
 // Whether a pass of the history's pair starts at this time. An entry that starts during an earlier
 // one, or just as it ends, belongs to that one's pass.
-pub spec fn starts_a_pass(history: [Contact], time: Moment) -> Bool {
+spec fn starts_a_pass(history: [Contact], time: Moment) -> Bool {
   (any seen in history { seen.start == time })
     and not any seen in history { seen.start < time <= seen.end }
 }
 
-pub spec fn are_rising(times: [Moment]) -> Bool {
+spec fn are_rising(times: [Moment]) -> Bool {
   every j in 0..times.size {
     every i in 0..j { times[i] < times[j] }
   }
@@ -36,7 +36,7 @@ pub spec fn logged_starts(history: [Contact]) -> [Moment] {
 
 // Whether there are at least `count` starts, and no gap between the last `count` of them is longer
 // than another by more than the tolerance.
-pub spec fn ends_evenly(starts: [Moment], count: Int, tolerance_percent: Int) -> Bool {
+spec fn ends_evenly(starts: [Moment], count: Int, tolerance_percent: Int) -> Bool {
   first = starts.size - count
   first >= 0 and every i in first + 1..starts.size {
     every j in first + 1..starts.size {
@@ -111,7 +111,6 @@ proof fn mean_gap_is_longer_than_a_pass(history: [Contact], first: Int, last: In
     seen.end - seen.start < (starts[last] - starts[first]) / (last - first)
   }
 
-  prove starts_a_pass(history, starts[first])
   if history.min_by(seen => seen.end - seen.start) is some(shortest) {
     spec least = (shortest.end - shortest.start).micros() + 1
     prove every i in 1..starts.size { (starts[i] - starts[i - 1]).micros() >= least } by {
@@ -119,7 +118,6 @@ proof fn mean_gap_is_longer_than_a_pass(history: [Contact], first: Int, last: In
     }
 
     prove every i in first..last + 1 { (starts[i] - starts[first]).micros() >= (i - first) * least }
-    prove shortest.end - shortest.start < (starts[last] - starts[first]) / (last - first)
   }
 }
 
@@ -129,16 +127,6 @@ fn pass_starts(history: [Contact]) -> List<Moment> {
   claim result == logged_starts(history)
 
   spans = history.map(seen => (seen.start, seen.end)).sorted()
-  prove every span in spans {
-    any seen in history { span == (seen.start, seen.end) }
-  }
-
-  prove every seen in history { spans.has((seen.start, seen.end)) }
-  prove every span in spans { span.0 < span.1 }
-  prove every j in 0..spans.size {
-    every i in 0..j { spans[i].0 <= spans[j].0 }
-  }
-
   var starts = List<Moment>(), busy_until: Moment? = none
   for at, (start, end) in spans {
     invariant (busy_until is none) == (at == 0)
@@ -146,7 +134,6 @@ fn pass_starts(history: [Contact]) -> List<Moment> {
       (every i in 0..at { spans[i].1 <= until }) and any i in 0..at { spans[i].1 == until }
     }
 
-    invariant are_rising(starts)
     invariant every time in starts {
       starts_a_pass(history, time) and any i in 0..at { spans[i].0 == time }
     }
@@ -180,8 +167,6 @@ pub proof fn same_entries_same_starts(one: [Contact], other: [Contact]) {
   require every seen in one { other.has(seen) }
   require every seen in other { one.has(seen) }
   claim logged_starts(one) == logged_starts(other)
-
-  prove every time: Moment { starts_a_pass(one, time) == starts_a_pass(other, time) }
 
   only_one_list_of_starts(logged_starts(one), other)
 }

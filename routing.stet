@@ -68,15 +68,11 @@ pub fn earliest_route(candidates: [Candidate], bundle: Bundle) -> Route? {
     // This is why the chain behind any step is a valid route, in whatever order they're explored.
     invariant are_sound(steps, candidates, bundle)
 
-    invariant are_latest_first(untried, candidates)
-    invariant misses_nothing(
-      steps,
-      untried,
-      ready_after(previous, steps, bundle),
-      candidates,
-      bundle,
-    )
+    // Time only moves forward, so a contact that has been tried can't do better if it's tried
+    // again.
     invariant is_queue(arrivals.items(), steps, ready_after(previous, steps, bundle))
+
+    // The search has gone on from the source, and from each step that has left the queue.
     invariant if previous is some(at) {
       at < steps.size
         and steps[at].hop.to != bundle.destination
@@ -92,19 +88,14 @@ pub fn earliest_route(candidates: [Candidate], bundle: Bundle) -> Route? {
     // Each round takes one arrival, and an arrival is only added by using up a departure.
     decreases arrivals.size + count_of(untried)
 
-    spec before = steps
     spec now = ready_after(previous, steps, bundle)
     known = steps.size
     add_steps(edit steps, edit untried, previous, candidates, bundle)
-    proof explored_stays(before, steps, candidates, bundle)
     prove every at in 0..known {
       is_queued(at, arrivals.items()) or is_settled(steps[at].hop, steps, candidates, bundle)
     }
 
     queue_steps(edit arrivals, steps, known, proof_only(now))
-    prove every at in 0..steps.size {
-      is_queued(at, arrivals.items()) or is_settled(steps[at].hop, steps, candidates, bundle)
-    }
 
     // No route arrives before the soonest step that's queued, and there's none if no step is.
     spec queued = arrivals.items()
@@ -125,6 +116,7 @@ pub fn earliest_route(candidates: [Candidate], bundle: Bundle) -> Route? {
   }
 }
 
+// Queues the steps from first on. Now is the end of the step that the search has just gone on from.
 fn queue_steps(edit arrivals: Heap<Arrival>, steps: [Step], first: Size, now: ProofOnly<Moment>) {
   proved require first <= steps.size and is_queue(arrivals.items(), steps, now)
   proved require every at in first..steps.size { steps[at].hop.end >= now }
@@ -135,16 +127,11 @@ fn queue_steps(edit arrivals: Heap<Arrival>, steps: [Step], first: Size, now: Pr
   }
 
   for step in first..steps.size {
-    invariant is_queue(arrivals.items(), steps, now)
-    invariant arrivals.size == old arrivals.size + step - first
-    invariant every at in 0..step {
-      if at >= first or is_queued(at, (old arrivals).items()) { is_queued(at, arrivals.items()) }
-    }
-
     arrivals.push(Arrival { time: steps[step].hop.end, step }, is_sooner)
   }
 }
 
+// Takes the queued step that ends soonest, and returns its position.
 fn next_step(edit arrivals: Heap<Arrival>, steps: [Step], now: ProofOnly<Moment>) -> Size? {
   proved require is_queue(arrivals.items(), steps, now)
   claim (result is none) == (old arrivals.size == 0)
@@ -226,7 +213,6 @@ fn add_steps(
   require if previous is some(at) { at < steps.size }
   proved require are_sound(steps, candidates, bundle)
   proved require are_latest_first(untried, candidates)
-  spec now = ready_after(previous, old steps, bundle)
   proved require misses_nothing(
     steps,
     untried,
@@ -234,6 +220,9 @@ fn add_steps(
     candidates,
     bundle,
   )
+
+  spec now = ready_after(previous, old steps, bundle)
+
   claim are_sound(steps, candidates, bundle)
   claim steps.size >= old steps.size
   claim (old steps).is_prefix_of(steps)
@@ -247,11 +236,11 @@ fn add_steps(
   node = before?.to else bundle.source
   ready = before?.end else bundle.created
   edit waiting = untried.get(node) else return
-  spec at_first = waiting.size
+  spec first_size = waiting.size
   while waiting.last() is some(at) {
     invariant are_sound(steps, candidates, bundle)
     invariant (old steps).is_prefix_of(steps)
-    invariant steps.size + waiting.size <= old steps.size + at_first
+    invariant steps.size + waiting.size <= old steps.size + first_size
     invariant every added in old steps.size..steps.size { steps[added].hop.end >= ready }
     invariant is_latest_first(waiting, candidates)
     invariant every hop: Hop {

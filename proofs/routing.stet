@@ -120,17 +120,6 @@ spec fn is_settled(hop: Hop, steps: [Step], candidates: [Candidate], bundle: Bun
   hop.to != bundle.destination and is_explored(hop, steps, candidates, bundle)
 }
 
-proof fn explored_stays(before: [Step], after: [Step], candidates: [Candidate], bundle: Bundle) {
-  require before.is_prefix_of(after)
-  claim every from: Hop? {
-    if is_explored(from, before, candidates, bundle) {
-      is_explored(from, after, candidates, bundle)
-    }
-  }
-
-  matches_stay(before, after)
-}
-
 // Follow any route from its source. Each hop is matched by a step, until one of those is still
 // queued. That has to happen by the last hop, since no step at the destination is settled.
 proof fn passes_through_queue(
@@ -149,7 +138,6 @@ proof fn passes_through_queue(
 
   claim any arrival in arrivals { arrival.time <= route.arrival }
 
-  prove every hop in route.hops { is_usable(hop, candidates, bundle) }
   prove every i in 0..route.hops.size {
     is_matched(route.hops[i], steps)
       or any arrival in arrivals { arrival.time <= route.hops[i].end }
