@@ -19,7 +19,10 @@
    the bundle was created.
 5. My route can be flown: it leads from the source to the destination, no node sends the bundle
    before it has all of it, and each hop fits in its contact's time and volume.
-6. If there's a route that keeps those rules, I get one, and none arrives sooner.
+6. If there's a route that keeps those rules, I get one, and none arrives sooner. With the marked
+   call, that counts every prediction that's listed for my options, even one that's under way.
+7. Only a pair that's steady by my options is predicted, and each prediction is a whole number of
+   periods after its last pass.
 
 ## Other rules
 - Node names are compared exactly. CSV cells and column names lose the spaces around them.
@@ -30,6 +33,9 @@
   nodes log it. Each entry still counts by itself for the smallest volume and shortest duration.
 - The period is the mean gap between starts, over the longest steady run that ends at the latest
   pass. So a missed or extra pass stops a pair's predictions until a new run is long enough.
+- A prediction is dropped if it starts before the pair's last logged pass ends, though it may start
+  just as that ends. It's also dropped if it would run past the last `Moment`, in the year 20237.
+  One that's dropped still counts toward `passes_ahead`.
 - A prediction that overlaps a confirmed contact of its pair is dropped.
 - Confirmed contacts don't affect periods or caps, and observed ones are never routed over.
 - An operator may confirm a prediction, and it's then a confirmed contact like any other.

@@ -79,22 +79,48 @@ given the same part of a contact.
 build takes over 30 s on as many, so keep the logs in your tests small.
 
 ## What's proved
+These hold for any network, and for whatever options you pass.
+
+**Predictions**
+- `patterns` lists every steady pair and no other. The period is the mean gap of the longest steady
+  run that ends at the pair's latest pass.
 - An inferred contact has no more volume, and lasts no longer, than any pass logged for its pair,
   and starts only once all of those have ended. That holds in the list and in a route.
-- No contact that `inferred_contacts` lists overlaps a confirmed one of its pair.
+- Only a steady pair is predicted. Each prediction starts a whole number of periods, from 1 to
+  `passes_ahead`, after the start of the pair's last pass. It has just the smallest volume and the
+  shortest duration logged.
+- `inferred_contacts` lists every pass that keeps those two rules and doesn't overlap a confirmed
+  contact of its pair, and nothing else. They're in time order, and no two of one pair overlap.
+
+**Routes**
 - Every hop that `route` returns is on a confirmed contact. So is every hop that
-  `route_with_inferred` labels as confirmed.
+  `route_with_inferred` labels as confirmed, and its other hops are on contacts that
+  `inferred_contacts` lists for the same options.
 - Every route is in time order: each hop starts before the previous contact ends, and never before
   the bundle was created.
 - Every route leads from the source to the destination. No node sends the bundle before it has all
   of it, and each hop fits in its contact's time and volume.
+- If any route keeps those rules, the call returns one, and none of them arrives sooner. For `route`
+  that's among the routes over confirmed contacts, and for `route_with_inferred`, over both kinds.
+
+**Calls**
+- `patterns`, `inferred_contacts`, `route` and `route_with_inferred` always end, and never panic.
 - Adding contacts loses none, and observing never confirms one. A CSV text that fails adds nothing.
 
-## What's only tested
-- That a route is found whenever there is one, that none arrives sooner, and that the search ends.
-  Routes are compared with a slow model.
-- Which pairs are steady, and which passes are predicted for them. These have a slow model too.
-- That CSV rows are read correctly.
-- That an importer's ban refuses both marked calls.
+**Where the proofs stop.** They start from the contacts that a network holds, so they don't say that
+a CSV text was read correctly. They say nothing about time or memory, and a huge `passes_ahead` can
+use up both. Nor can they say that a predicted pass will happen.
 
-Four internal assumptions are checked at run time, and would panic if the package had a bug.
+## What's only tested
+- That CSV rows are read correctly, that bad ones are refused, and that reading doesn't panic.
+- That the options' defaults are those in the table.
+- That `patterns` lists each pair once, in the order they were first logged.
+- That a bundle that's created at its destination gets a route with no hops.
+- That an importer's ban refuses both marked calls.
+- That a year of passes, and a route of 50,000 hops, can be handled.
+
+Patterns, predictions and both kinds of route are also compared with slow models, in tests/.
+
+## What's checked at run time
+The CSV reader assumes that each row it's given has every column of the header, and would panic if
+one didn't.
