@@ -1,5 +1,6 @@
-// Runs a year of passes for 40 pairs, and a route of 50,000 hops, to catch work that's quadratic.
-import contacts { Bundle, Contact, Network }
+// Runs a year of passes for 40 pairs, a route of 50,000 hops and a long schedule, to catch work
+// that's quadratic.
+import contacts { Bundle, Contact, Inference, Network }
 
 const pair_count = 40
 const orbit_count = 5840
@@ -38,7 +39,24 @@ fn a_long_route() {
   if network.route(bundle)?.hops.size != hop_count { panic("the route follows the whole chain") }
 }
 
+// A link opens every five minutes. Its last two years were confirmed, and the next two are wanted.
+fn a_long_schedule() {
+  pass_count = 210_000
+  var network = Network()
+  for n in 0..pass_count {
+    start = Moment.epoch() + n * 5m
+    pass = Contact("mast", "buoy", start, start + 1m, 1000)
+    network.confirm(pass)
+    network.observe(pass)
+  }
+
+  if network.inferred_contacts(Inference { passes_ahead: pass_count }).size != pass_count {
+    panic("the confirmed contacts are all over, so they replace no prediction")
+  }
+}
+
 fn main() {
   a_year_of_passes()
   a_long_route()
+  a_long_schedule()
 }
