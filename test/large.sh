@@ -5,7 +5,14 @@ set -e
 folder=$(mktemp -d)
 trap 'rm -rf "$folder"' EXIT
 stet build bench/large.stet -o "$folder/large"
+stet build bench/shapes.stet -o "$folder/shapes"
 
-# The run takes under a second of CPU time, and would take minutes if its work were quadratic.
+# Each run takes under a second of CPU time, and would take minutes if its work were quadratic.
 ulimit -t 15
+for pairs in 1 400 50000; do
+  for placement in before between on across after; do
+    "$folder/shapes" $pairs $placement || { echo "failed: shapes $pairs $placement"; exit 1; }
+  done
+done
+
 "$folder/large"
