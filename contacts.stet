@@ -9,7 +9,7 @@ import ./contact { are_apart, are_in_start_order }
 import ./contact_csv { read_contacts }
 import ./contact_table { ContactTable }
 import ./hop
-import ./inference { is_on_schedule, is_within_history, is_worst_case, next_passes }
+import ./inference { clear_of, is_on_schedule, is_within_history, is_worst_case, next_passes }
 import ./periods { find_pattern, is_steady, logged_starts, same_entries_same_starts }
 import ./routing { Candidate, earliest_route, is_possible }
 
@@ -197,9 +197,8 @@ fn Network.infer_pair(self, pair: Pair, options: Inference) -> List<Contact> {
     is_worst_case(predicted, history) == is_worst_case(predicted, @history_of(pair))
   }
 
-  booked = @confirmed.of_pair(pair)
-  next_passes(history, pattern, options.passes_ahead)
-    .filter(predicted => not booked.any(promised => predicted.overlaps(promised)))
+  passes = next_passes(history, pattern, options.passes_ahead)
+  clear_of(passes, @confirmed.of_pair(pair))
 }
 
 // Whether each hop is on a confirmed contact, and says so.

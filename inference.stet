@@ -1,6 +1,6 @@
 // Predicts a steady pair's next passes.
 
-import ./contact { Contact }
+import ./contact { Contact, are_apart, are_in_start_order }
 import ./periods { Pattern, Steadiness }
 
 // A pair is predicted for passes_ahead periods after its last logged pass, and no further. Errors
@@ -95,4 +95,32 @@ pub fn next_passes(history: [Contact], pattern: Pattern, passes_ahead: Size) -> 
   }
 
   passes
+}
+
+// Returns the passes that overlap no booked contact. All are of one pair, and the passes are in
+// time order, so one sweep through both lists is enough.
+pub fn clear_of(passes: [Contact], booked: [Contact]) -> List<Contact> {
+  proved require every pass in passes {
+    every promised in booked { pass.pair == promised.pair }
+  }
+
+  proved require are_in_start_order(passes)
+  claim every pass: Contact {
+    result.has(pass) == (passes.has(pass) and not booked.any(promised => pass.overlaps(promised)))
+  }
+
+  claim if are_apart(passes) { are_apart(result) }
+
+  by_start = booked.sorted_by(promised => promised.start)
+  var clear = List<Contact>(), next = 0
+  for at, pass in passes {
+    invariant every over in by_start[..next] { at > 0 and over.end <= passes[at - 1].start }
+
+    while next < by_start.size and by_start[next].end <= pass.start { next += 1 }
+
+    // Of the contacts that aren't over, this one starts first. If it misses the pass, they all do.
+    if next == by_start.size or not pass.overlaps(by_start[next]) { clear.push(pass) }
+  }
+
+  clear
 }

@@ -46,3 +46,12 @@ test "a pass that the end of time would cut short isn't predicted, as it would b
   history = passes_at([last - 4050, last - 3050, last - 2050, last - 1050])
   expect next(history, 48) == []
 }
+
+test "booked contacts may be in any order, and one may lie inside another" {
+  booked = [(5100, 6000), (2010, 2020), (1050, 3001), (1200, 1300), (-500, 0)].map(
+    ((start, end)) => pass("ground", "sat", start, end)
+  )
+
+  passes = passes_at([0, 1000, 2000, 3000, 4000, 5000, 6000])
+  expect clear_of(passes, booked) == passes_at([0, 4000, 5000, 6000])
+}
