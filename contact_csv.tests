@@ -98,3 +98,9 @@ test "every row reads back exactly, in order and even if it's a repeat" (
   text = lines.map(cells => order.map(at => cells[at]).join(",")).join("\n")
   expect read_contacts(text) == expected
 }
+
+test "other columns are ignored even if they share a name" {
+  text = "node_a,snr,node_b,snr,start,end,bytes\n"
+    + "ground,12,sat,9,1970-01-01T00:00:10Z,1970-01-01T00:01:00Z,500\n"
+  expect read_contacts(text) == [pass("ground", "sat", 10, 60, 500)]
+}
