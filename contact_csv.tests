@@ -104,3 +104,38 @@ test "other columns are ignored even if they share a name" {
     + "ground,12,sat,9,1970-01-01T00:00:10Z,1970-01-01T00:01:00Z,500\n"
   expect read_contacts(text) == [pass("ground", "sat", 10, 60, 500)]
 }
+
+// What a column that isn't needed may be called, or hold.
+table Extra | spelled: Str {
+  empty     | ""
+  blank     | " "
+  plain     | "snr"
+  padded    | " snr "
+  quoted    | "\"rain,\nheavy\""
+  similar   | "Bytes"
+  number    | "7"
+}
+
+// Returns the header and the good row with more columns, each given as its place, name and cell.
+fn with_columns(added: [(u8, Text, Text)]) -> Text {
+  var names = header.trim().split(',').map(name => "{name}")
+  var cells = good_row.trim().split(',').map(cell => "{cell}")
+  for (place, name, cell) in added {
+    at = Int(place) % (names.size + 1)
+    names.insert(at, name)
+    cells.insert(at, cell)
+  }
+
+  "{names.join(",")}\n{cells.join(",")}\n"
+}
+
+test "no other columns change what's read, or let a needed one be repeated" (
+  extras: List<(u8, Extra, Extra)>,
+  place: u8,
+) {
+  var added = extras.map(((at, name, cell)) => (at, "{name.spelled}", "{cell.spelled}"))
+  expect read_contacts(with_columns(added)) == [pass("ground", "sat", 10, 60, 500)]
+
+  added.push((place, "{each("node_a", "node_b", "start", " end", "bytes ")}", "7"))
+  expect complaint(with_columns(added)) == "line 1: two columns have the same name"
+}
