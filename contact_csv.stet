@@ -15,37 +15,57 @@ const columns: List<Text> = ["node_a", "node_b", "start", "end", "bytes"]
 // A bad row fails the whole text. If it were skipped, and was its pair's smallest contact, the
 // predictions would promise too much.
 pub fn read_contacts(text: Str) -> List<Contact> fails ReadError {
-  var reader = csv.named_reader(text, ',') catch e { fail malformed(e) }
-  reader.rename_columns(name => name.trim()) catch e { fail malformed(e) }
-  if columns.first_where(column => not reader.names.has(column)) is some(missing) {
-    fail ReadError { line: reader.line, reason: "there's no column named {missing}" }
-  }
-
+  var reader = csv.reader(text, ',')
+  names = read_header(edit reader)
   var contacts = List<Contact>()
-  while reader.next() catch e { fail malformed(e) } { contacts.push(read_row(reader)) }
+  while next_row(edit reader) { contacts.push(read_row(reader, names)) }
   contacts
 }
 
-fn malformed(error: csv.ParseError) -> ReadError {
-  ReadError { line: error.line, reason: "{error.kind.message()}" }
+// Returns the columns' names. csv.named_reader would refuse any name that's repeated, but that
+// only matters for a column that we read.
+fn read_header(edit reader: csv.Reader) -> List<Text> fails ReadError {
+  names: List<Text> = if next_row(edit reader) { reader.row.map(name => name.trim()) } else { [] }
+  for column in columns {
+    match names.count(name => name == column) {
+      0 => fail ReadError { line: reader.line, reason: "there's no column named {column}" }
+      1 => {}
+      else => fail malformed(reader.line, :duplicate_column)
+    }
+  }
+
+  names
 }
 
-fn read_row(reader: csv.Reader) -> Contact fails ReadError {
-  start = read_time(reader, "start")
-  end = read_time(reader, "end")
-  volume = cell(reader, "bytes").to_int()
+fn next_row(edit reader: csv.Reader) -> Bool fails ReadError {
+  reader.next() catch e { fail malformed(e.line, e.kind) }
+}
+
+fn malformed(line: Int, kind: csv.ErrorKind) -> ReadError {
+  ReadError { line, reason: "{kind.message()}" }
+}
+
+fn read_row(reader: csv.Reader, names: [Text]) -> Contact fails ReadError {
+  // A stray comma, as in 5,000, would put a cell under the wrong name.
+  if reader.row.size != names.size { fail malformed(reader.line, :wrong_cell_count) }
+
+  start = read_time(reader, names, "start")
+  end = read_time(reader, names, "end")
+  volume = cell(reader, names, "bytes").to_int()
     else fail ReadError { line: reader.line, reason: "bytes isn't a whole number of 64 bits" }
 
-  Contact(cell(reader, "node_a"), cell(reader, "node_b"), start, end, volume) catch e {
+  (a, b) = (cell(reader, names, "node_a"), cell(reader, names, "node_b"))
+  Contact(a, b, start, end, volume) catch e {
     fail ReadError { line: reader.line, reason: e.message }
   }
 }
 
-fn read_time(reader: csv.Reader, column: Str) -> Moment fails ReadError {
-  time.parse(cell(reader, column))
+fn read_time(reader: csv.Reader, names: [Text], column: Str) -> Moment fails ReadError {
+  time.parse(cell(reader, names, column))
     else fail ReadError { line: reader.line, reason: "{column} isn't an RFC 3339 time" }
 }
 
-fn cell(reader: csv.Reader, column: Str) -> Str {
-  (reader.get(column) else panic("the header was checked, and every row is as wide")).trim()
+fn cell(reader: csv.Reader, names: [Text], column: Str) -> Str {
+  at = names.find_where(name => name == column) else panic("the header has every needed column")
+  (reader.row.get(at) else panic("the row is as wide as the header")).trim()
 }
