@@ -10,6 +10,19 @@
 2. **Does a contact have a direction?** SPEC.md speaks of contacts "between node pairs", so a
    contact carries bundles either way, and a pair's smallest volume is taken over both ways. A link
    that only works one way can't be described.
+3. **Should the marked call avoid predictions that gain nothing?** It only looks for the soonest
+   arrival. If two routes both end up waiting for the same last contact, it may pick the one over
+   two predicted passes, though `route` arrives at the same moment on confirmed contacts alone. The
+   alternative is to return the confirmed route whenever it's as soon, which takes a second search.
+4. **Should recent passes count for more in the period?** It's the mean over the whole steady run,
+   so a change that's within the tolerance is hardly noticed. After a year at 5,700 s and then 100
+   passes at 5,790 s, the period is 5,702 s, and from the seventh on, the predictions miss the real
+   10-minute passes altogether. The mean of just the latest gaps would follow such a change, but
+   would be thrown further by jitter. For now, a `tolerance_percent` of 1 finds the new period.
+5. **Should a route reserve what it uses?** It doesn't, so any number of bundles can be planned onto
+   a contact that only has room for one. Reserving would need a call that changes the network.
+6. **Should `passes_ahead` have a limit?** SPEC.md gives none. Both marked calls make every
+   prediction before they use any, so 100,000 passes ahead for 40 pairs takes 1.3 GB.
 
 ## Rules that must always hold
 1. A predicted pass never promises more bytes than the worst pass that I logged for that pair.
@@ -25,7 +38,9 @@
    periods after its last pass.
 
 ## Other rules
-- Node names are compared exactly. CSV cells and column names lose the spaces around them.
+- Node names are compared exactly. CSV cells and column names lose the spaces around them, but a
+  space outside a cell's quotes is refused.
+- A CSV text is refused if it repeats one of the five columns that are read. Others may repeat.
 - A contact runs up to, but not including, its end. One with no length, a negative volume, an
   unnamed node or the same node twice is refused.
 - A logged pass that moved 0 bytes counts, so from then on its pair's predictions carry nothing.

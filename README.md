@@ -73,10 +73,13 @@ be left out.
 **Routes.** A contact works in both directions, at a rate of its volume over its duration. A bundle
 can wait at its source, but **a relay has to start sending before the contact that brought the
 bundle ends** (see the first question in NOTES.md). A route reserves nothing, so two bundles may be
-given the same part of a contact.
+given the same part of a contact. `route_with_inferred` may use predictions even where `route`
+arrives just as soon, so compare the two arrivals if you'd rather not rely on one.
 
-**Size.** An optimized build loads 230,000 passes, predicts and routes in about 0.2 s. A development
-build takes over 30 s on as many, so keep the logs in your tests small.
+**Size.** An optimized build loads 230,000 passes, predicts and routes in about 0.2 s. Each
+marked call works through the whole log again, which is about 25 ms of that. In a development build,
+such as `stet run` makes, loading takes about 40 s, and four times as long for twice as many. So use
+`stet build` for a large log, and keep the logs in your tests small.
 
 ## What's proved
 These hold for any network, and for whatever options you pass.
@@ -109,7 +112,8 @@ These hold for any network, and for whatever options you pass.
 
 **Where the proofs stop.** They start from the contacts that a network holds, so they don't say that
 a CSV text was read correctly. They say nothing about time or memory, and a huge `passes_ahead` can
-use up both. Nor can they say that a predicted pass will happen.
+use up both. They don't say that a route has the fewest hops, or the fewest predictions. Nor can
+they say that a predicted pass will happen.
 
 ## What's only tested
 - That CSV rows are read correctly, that bad ones are refused, and that reading doesn't panic.
@@ -117,10 +121,11 @@ use up both. Nor can they say that a predicted pass will happen.
 - That `patterns` lists each pair once, in the order they were first logged.
 - That a bundle that's created at its destination gets a route with no hops.
 - That an importer's ban refuses both marked calls.
-- That a year of passes, and a route of 50,000 hops, can be handled.
+- That a year of passes, a route of 50,000 hops, and 200,000 each of logged, confirmed and predicted
+  contacts can be handled in seconds.
 
 Patterns, predictions and both kinds of route are also compared with slow models, in tests/.
 
 ## What's checked at run time
-The CSV reader assumes that each row it's given has every column of the header, and would panic if
-one didn't.
+The CSV reader refuses a header that lacks a needed column, and a row that isn't as wide as the
+header. It relies on both when it looks up a cell, and would panic if either had been missed.
