@@ -60,8 +60,9 @@ To ban both marked calls from your program, put this in its package.stet:
 with its line and the reason, and then nothing is added.
 
 **Predictions.** A pair is steady if its latest passes are evenly spaced. Its predictions go on from
-the last one, with the smallest volume and the shortest duration ever logged for it. The options can
-be left out.
+the last one, with the smallest volume and the shortest duration ever logged for it. Its period is
+the mean of the steady run's latest 24 gaps, so that it keeps up with a decaying orbit. The options
+can be left out.
 
 | Option | Default | Meaning |
 |-|-|-|
@@ -85,8 +86,9 @@ such as `stet run` makes, loading takes about 40 s, and four times as long for t
 These hold for any network, and for whatever options you pass.
 
 **Predictions**
-- `patterns` lists every steady pair and no other. The period is the mean gap of the longest steady
-  run that ends at the pair's latest pass.
+- `patterns` lists every steady pair and no other. A pattern counts the passes of the longest steady
+  run that ends at the pair's latest pass. Its period is the mean of that run's latest 24 gaps, or
+  of all of them if it has fewer.
 - An inferred contact has no more volume, and lasts no longer, than any pass logged for its pair,
   and starts only once all of those have ended. That holds in the list and in a route.
 - Only a steady pair is predicted. Each prediction starts a whole number of periods, from 1 to

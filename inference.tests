@@ -12,6 +12,22 @@ test "passes go on from the last one, a period apart" {
   expect next(history, 0) == []
 }
 
+test "after a small change of period, passes go on at the new one" {
+  last = 199 * 5700 + 24 * 5790
+  starts = List.filled_by(200, n => n * 5700) + List.filled_by(24, n => last - n * 5790)
+  expect next(passes_at(starts), 1) == passes_at([last + 5790])
+}
+
+test "predictions keep up with a period that shrinks by 30 s over a year" {
+  logged = 5550
+  starts = List.filled_by(logged + 48, n => n * 5700 - 15 * n * n / logged)
+  predicted = next(passes_at(starts[..logged]), 48)
+  expect predicted.size == 48
+  for n, one in predicted {
+    expect (one.start.seconds() - starts[logged + n]).abs() <= 15
+  }
+}
+
 test "the smallest volume and the shortest duration may come from different passes" {
   history = passes_at([0, 3000])
     + [pass("ground", "sat", 1000, 1040, 5000), pass("sat", "ground", 2000, 2300, 70)]

@@ -10,7 +10,11 @@ pub type Percent = Int where 0 <= it <= 100
 // the longest gap may be longer than the shortest by at most tolerance_percent.
 pub data Steadiness { min_passes: PassCount = 4, tolerance_percent: Percent = 2 }
 
-// The period is the mean gap over the pair's latest steady run, and passes is that run's length.
+// Low orbits decay, and a mean over more gaps than this would lag behind.
+const recent_gaps = 24
+
+// Passes is the length of the pair's latest steady run. The period is the mean of that run's latest
+// 24 gaps, or of all its gaps if it has fewer.
 pub data Pattern { pair: Pair, period: Duration, passes: Int, last_start: Moment }
 
 // Whether a pass of the history's pair starts at this time. An entry that starts during an earlier
@@ -53,11 +57,12 @@ pub spec fn is_steady(starts: [Moment], steadiness: Steadiness) -> Bool {
 // Whether this is the pattern of the longest even run that the starts end with, and that run is
 // long enough.
 pub spec fn Pattern.describes(self, starts: [Moment], steadiness: Steadiness) -> Bool {
+  gaps = min(@passes - 1, 24)
   steadiness.min_passes <= @passes <= starts.size
     and ends_evenly(starts, @passes, steadiness.tolerance_percent)
     and not ends_evenly(starts, @passes + 1, steadiness.tolerance_percent)
     and @last_start == starts[starts.size - 1]
-    and @period == (@last_start - starts[starts.size - @passes]) / (@passes - 1)
+    and @period == (@last_start - starts[starts.size - 1 - gaps]) / gaps
 }
 
 // The history is one pair's contacts, in any order. Only the run that reaches the latest pass
@@ -89,8 +94,9 @@ pub fn find_pattern(history: [Contact], steadiness: Steadiness) -> Pattern? {
   if run.size < steadiness.min_passes { return none }
 
   last_start = run[run.size - 1]
-  period = (last_start - run[0]) / (run.size - 1)
-  proof mean_gap_is_longer_than_a_pass(history, starts.size - run.size, starts.size - 1)
+  gaps = min(run.size - 1, recent_gaps)
+  period = (last_start - run[run.size - 1 - gaps]) / gaps
+  proof mean_gap_is_longer_than_a_pass(history, starts.size - 1 - gaps, starts.size - 1)
   Pattern { pair, period, passes: run.size, last_start }
 }
 

@@ -37,6 +37,34 @@ test "after a change of orbit, only the new period counts" {
   expect pattern?.period == 1500s and pattern?.passes == 4
 }
 
+// Returns passes whose starts are these many seconds apart.
+fn passes_apart(gaps: [Int]) -> List<Contact> {
+  passes_at(List.filled_by(gaps.size + 1, count => gaps[..count].sum()))
+}
+
+test "the period follows the latest 24 gaps, and the pattern still counts the whole run" {
+  (new_gaps, period) = each((12, 5745s), (23, 5786.25s), (24, 5790s), (25, 5790s))
+  history = passes_apart(List.filled(199, 5700) + List.filled(new_gaps, 5790))
+  pattern = find_pattern(history, Steadiness { min_passes: each(4, 30) })
+  expect pattern?.period == period and pattern?.passes == 200 + new_gaps
+}
+
+test "a gap from before the steady run is no part of the period" {
+  pattern = find_pattern(passes_apart([11_400, 5700, 5710, 5750]), Steadiness {})
+  expect pattern?.period == 5720s and pattern?.passes == 4
+}
+
+test "a gap that's too old for the period still counts toward steadiness" {
+  history = passes_apart([6000] + List.filled(28, 5700))
+  expect find_pattern(history, Steadiness { min_passes: 30 }) is none
+  expect find_pattern(history, Steadiness { min_passes: 29 })?.passes == 29
+}
+
+test "the mean of 24 gaps is rounded down to a microsecond" {
+  history = passes_apart(List.filled(40, 1000) + [1001])
+  expect find_pattern(history, Steadiness {})?.period == 1_000_041_666us
+}
+
 test "entries that overlap or touch are one pass" {
   expect period_of([0, 0, 1000, 1003, 2000, 2100, 3000]) == 1000s
   expect period_of([0, 0, 1000, 1000, 2000, 2000]) is none

@@ -37,9 +37,10 @@ fn steady_run(own: [Pass], steadiness: Steadiness) -> List<Int> {
 fn model_pattern(log: [Pass], is_relay: Bool, steadiness: Steadiness) -> Pattern? {
   starts = steady_run(log.filter(pass => pass.is_relay == is_relay), steadiness)
   last = try starts.last()
+  gaps = List.filled_by(starts.size - 1, at => starts[at + 1] - starts[at]).last_items(24)
   Pattern {
     pair: Pair(if is_relay { "relay" } else { "ground" }, "sat") catch e { panic("{e}") },
-    period: (last - starts[0]) * 1s / (starts.size - 1),
+    period: gaps.sum() * 1s / gaps.size,
     passes: starts.size,
     last_start: Moment.from_seconds(last),
   }
@@ -73,6 +74,31 @@ test "predictions match the model" (regular: [(Jitter, Length, u8); 6], strays: 
   options = Inference { steadiness, passes_ahead: 3 }
   expected = model(log, false, options) + model(log, true, options)
   expect network.inferred_contacts(Inference { passes_ahead: 3 }) == expected
+}
+
+test "patterns and predictions match the model for runs on either side of 24 gaps" {
+  var rng = random.new(1), long_runs = 0, short_runs = 0
+  for _ in 0..200 {
+    var log = List<Pass>(), start = 0
+    for _ in 0..20 + rng.below(20) {
+      log.push(Pass { is_relay: false, start, length: 1 + rng.below(5), volume: 100 })
+      start += if rng.below(50) == 0 { 16 } else { 10 + rng.below(3) }
+    }
+
+    var network = Network()
+    for pass in log { network.observe(pass.contact()) }
+
+    steadiness = Steadiness { min_passes: 3 + rng.below(28), tolerance_percent: 20 }
+    options = Inference { steadiness, passes_ahead: 2 }
+    pattern = model_pattern(log, false, steadiness)
+    expect network.patterns(steadiness).first() == pattern
+    expect network.inferred_contacts(options) == model(log, false, options)
+
+    passes = pattern?.passes else continue
+    if passes > 25 { long_runs += 1 } else { short_runs += 1 }
+  }
+
+  expect long_runs >= 30 and short_runs >= 30
 }
 
 // Returns both pairs' passes, shuffled. They're only seconds apart, so that they often touch, and
