@@ -31,24 +31,29 @@ pub type Steadiness = periods.Steadiness
 pub type Pattern = periods.Pattern
 pub type Inference = inference.Inference
 
-// What's known of a network: the passes that were seen, and the future contacts that an operator
-// has confirmed.
-pub type Network { observed: ContactTable, confirmed: ContactTable }
+// What's known of a network: the passes that were seen, the future contacts that an operator has
+// confirmed, and the nodes that store bundles.
+pub type Network { observed: ContactTable, confirmed: ContactTable, storing: Set<Node> }
 
 pub fn Network.new() -> Network {
   claim result.observed_contacts().is_empty() and result.confirmed_contacts().is_empty()
+  claim result.storing_nodes().is_empty()
 
-  Network { observed: ContactTable(), confirmed: ContactTable() }
+  Network { observed: ContactTable(), confirmed: ContactTable(), storing: Set() }
 }
 
 pub fn Network.observed_contacts(self) -> [Contact] { @observed.all() }
 
 pub fn Network.confirmed_contacts(self) -> [Contact] { @confirmed.all() }
 
+// Returns the nodes that store bundles, in the order they were first declared.
+pub fn Network.storing_nodes(self) -> List<Node> { @storing.keys() }
+
 // Logs a pass that was seen. Passes may be logged in any order.
 pub fn Network.observe(edit self, take seen: Contact) {
   claim @observed_contacts() == (old self).observed_contacts() + [old seen]
   claim @confirmed_contacts() == (old self).confirmed_contacts()
+  claim @storing_nodes() == (old self).storing_nodes()
 
   @observed.add(seen)
 }
@@ -57,6 +62,7 @@ pub fn Network.observe(edit self, take seen: Contact) {
 pub fn Network.confirm(edit self, take promised: Contact) {
   claim @confirmed_contacts() == (old self).confirmed_contacts() + [old promised]
   claim @observed_contacts() == (old self).observed_contacts()
+  claim @storing_nodes() == (old self).storing_nodes()
 
   @confirmed.add(promised)
 }
@@ -69,6 +75,7 @@ pub fn Network.observe_csv(edit self, text: Str) fails ReadError {
   }
 
   claim @confirmed_contacts() == (old self).confirmed_contacts()
+  claim @storing_nodes() == (old self).storing_nodes()
 
   for seen in read_contacts(text) { @observe(seen) }
 }
@@ -81,8 +88,23 @@ pub fn Network.confirm_csv(edit self, text: Str) fails ReadError {
   }
 
   claim @observed_contacts() == (old self).observed_contacts()
+  claim @storing_nodes() == (old self).storing_nodes()
 
   for promised in read_contacts(text) { @confirm(promised) }
+}
+
+// Declares that a node stores bundles, in any amount and for any time. It needn't have any contacts
+// yet, and declaring it again changes nothing.
+pub fn Network.declare_storing(edit self, node: Str) fails ContactError {
+  spec before = (old self).storing_nodes()
+
+  claim fails == node.is_empty()
+  claim @storing_nodes() == if fails or before.has(node) { before } else { before + [node] }
+  claim @observed_contacts() == (old self).observed_contacts()
+  claim @confirmed_contacts() == (old self).confirmed_contacts()
+
+  if node.is_empty() { fail :unnamed_node }
+  @storing.add(node)
 }
 
 pub spec fn Network.history_of(self, pair: Pair) -> [Contact] {

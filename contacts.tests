@@ -165,3 +165,19 @@ test "an operator can confirm a prediction" {
   network.confirm(network.inferred_contacts()[0])
   expect network.route(bundle_to("sat", 3500))?.arrival == at(4010)
 }
+
+test "storing nodes are listed once each, and needn't have any contacts" {
+  var network = steady_network()
+  expect network.storing_nodes().is_empty()
+
+  for node in ["sat", "buoy", "sat", "Sat"] { network.declare_storing(node) }
+  expect network.declare_storing("") fails :unnamed_node
+  expect network.storing_nodes() == ["sat", "buoy", "Sat"]
+}
+
+test "declaring changes no pattern and no prediction" {
+  var network = steady_network()
+  network.declare_storing(each("ground", "sat", "buoy"))
+  expect network.patterns() == steady_network().patterns()
+  expect network.inferred_contacts() == steady_network().inferred_contacts()
+}
