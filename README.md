@@ -74,8 +74,10 @@ can be left out.
 
 **Routes.** A contact works in both directions, at a rate of its volume over its duration. A bundle
 can wait at its source, but **a relay has to start sending before the contact that brought the
-bundle ends** (see the first question in NOTES.md). A route reserves nothing, so two bundles may be
-given the same part of a contact. `route_with_inferred` may use predictions even where `route`
+bundle ends, unless you've declared that it stores**. After `network.declare_storing("sat")`, both
+route calls let sat hold any bundle for any time. That's no weaker a guarantee, so a ban on the
+marked calls doesn't stop it. A route reserves nothing, so two bundles may be given the same part of
+a contact. `route_with_inferred` may use predictions even where `route`
 arrives just as soon, so compare the two arrivals if you'd rather not rely on one.
 
 **Size.** An optimized build loads 230,000 passes, predicts and routes in about 0.2 s. Each

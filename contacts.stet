@@ -245,7 +245,10 @@ pub spec fn Network.is_expected(self, route: Route, options: Inference) -> Bool 
 pub fn Network.route(self, bundle: Bundle) -> Route? {
   claim terminates
   claim never panics
-  claim if result is some(route) { route.is_in_time_order(bundle) and route.delivers(bundle) }
+  claim if result is some(route) {
+    route.is_in_time_order(bundle, @storing_nodes()) and route.delivers(bundle)
+  }
+
   claim if result is some(route) {
     every leg in route.hops {
       leg.basis == :confirmed and @confirmed_contacts().has(leg.contact)
@@ -253,12 +256,14 @@ pub fn Network.route(self, bundle: Bundle) -> Route? {
   }
 
   claim every other: Route {
-    if other.is_in_time_order(bundle) and other.delivers(bundle) and @is_confirmed(other) {
+    if other.is_in_time_order(bundle, @storing_nodes())
+        and other.delivers(bundle)
+        and @is_confirmed(other) {
       result is some(route) and route.arrival <= other.arrival
     }
   }
 
-  earliest_route(candidates_for(bundle, @confirmed_contacts(), :confirmed), bundle)
+  earliest_route(candidates_for(bundle, @confirmed_contacts(), :confirmed), @storing, bundle)
 }
 
 // Like route, but may also use what inferred_contacts returns. Each hop says which kind it's on.
@@ -270,7 +275,10 @@ pub restricted fn Network.route_with_inferred(
   weakens "The route may rely on predictions, which nobody has confirmed and may not happen."
   claim terminates
   claim never panics
-  claim if result is some(route) { route.is_in_time_order(bundle) and route.delivers(bundle) }
+  claim if result is some(route) {
+    route.is_in_time_order(bundle, @storing_nodes()) and route.delivers(bundle)
+  }
+
   claim if result is some(route) {
     every leg in route.hops {
       match leg.basis {
@@ -282,7 +290,9 @@ pub restricted fn Network.route_with_inferred(
 
   claim if result is some(route) { @is_expected(route, options) }
   claim every other: Route {
-    if other.is_in_time_order(bundle) and other.delivers(bundle) and @is_expected(other, options) {
+    if other.is_in_time_order(bundle, @storing_nodes())
+        and other.delivers(bundle)
+        and @is_expected(other, options) {
       result is some(route) and route.arrival <= other.arrival
     }
   }
@@ -290,12 +300,14 @@ pub restricted fn Network.route_with_inferred(
   confirmed = candidates_for(bundle, @confirmed_contacts(), :confirmed)
   inferred = candidates_for(bundle, @infer(options), :inferred)
   prove every other: Route {
-    if other.is_in_time_order(bundle) and other.delivers(bundle) and @is_expected(other, options) {
-      is_possible(other, confirmed + inferred, bundle)
+    if other.is_in_time_order(bundle, @storing_nodes())
+        and other.delivers(bundle)
+        and @is_expected(other, options) {
+      is_possible(other, confirmed + inferred, @storing, bundle)
     }
   }
 
-  earliest_route(confirmed + inferred, bundle)
+  earliest_route(confirmed + inferred, @storing, bundle)
 }
 
 // Contacts that are already over are left out, since a network keeps them all.

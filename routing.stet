@@ -1,8 +1,9 @@
 // Finds the route on which a bundle arrives soonest.
 //
-// This is Dijkstra's search, over hops and not nodes. A relay has to send before the contact that
-// brought the bundle ends, so a later arrival over a longer contact can lead on where an earlier
-// one can't.
+// This is Dijkstra's search, over hops and not nodes. A relay that doesn't store has to send before
+// the contact that brought the bundle ends, so a later arrival over a longer contact can lead on
+// where an earlier one can't. The first arrival at a storing node tries all of that node's
+// contacts, so a later one leads nowhere, and no route comes back to it.
 
 part proofs/routing
 
@@ -15,10 +16,12 @@ pub data Candidate { contact: Contact, basis: Basis }
 // There are no hops if the bundle is created at its destination.
 pub data Route { hops: List<Hop>, arrival: Moment }
 
-// Each hop starts before the previous contact ends, and never before the bundle is created.
-pub spec fn Route.is_in_time_order(self, bundle: Bundle) -> Bool {
-  (every hop in @hops { bundle.created <= hop.start })
-    and every i in 1..@hops.size { @hops[i].start < @hops[i - 1].contact.end }
+// No hop starts before the bundle is created. Each starts before the previous contact ends, unless
+// it leaves a storing node.
+pub spec fn Route.is_in_time_order(self, bundle: Bundle, storing: [Node]) -> Bool {
+  (every hop in @hops { bundle.created <= hop.start }) and every i in 1..@hops.size {
+    storing.has(@hops[i].from) or @hops[i].start < @hops[i - 1].contact.end
+  }
 }
 
 // The hops lead from the source to the destination, each fits its contact, and no node sends the
@@ -35,8 +38,13 @@ pub spec fn Route.delivers(self, bundle: Bundle) -> Bool {
 }
 
 // Whether this is a route that the bundle could take over these candidates.
-pub spec fn is_possible(route: Route, candidates: [Candidate], bundle: Bundle) -> Bool {
-  route.is_in_time_order(bundle)
+pub spec fn is_possible(
+  route: Route,
+  candidates: [Candidate],
+  storing: Set<Node>,
+  bundle: Bundle,
+) -> Bool {
+  route.is_in_time_order(bundle, storing.keys())
     and route.delivers(bundle)
     and every hop in route.hops { is_offered(hop, candidates) }
 }
@@ -47,15 +55,18 @@ type Step { hop: Hop, previous: Size? }
 // A step that the search has yet to go on from.
 type Arrival { time: Moment, step: Size }
 
-pub fn earliest_route(candidates: [Candidate], bundle: Bundle) -> Route? {
+pub fn earliest_route(candidates: [Candidate], storing: Set<Node>, bundle: Bundle) -> Route? {
   claim terminates
-  claim if result is some(route) { route.is_in_time_order(bundle) and route.delivers(bundle) }
+  claim if result is some(route) {
+    route.is_in_time_order(bundle, storing.keys()) and route.delivers(bundle)
+  }
+
   claim if result is some(route) {
     every hop in route.hops { is_offered(hop, candidates) }
   }
 
   claim every other: Route {
-    if is_possible(other, candidates, bundle) {
+    if is_possible(other, candidates, storing, bundle) {
       result is some(route) and route.arrival <= other.arrival
     }
   }
@@ -66,7 +77,7 @@ pub fn earliest_route(candidates: [Candidate], bundle: Bundle) -> Route? {
   var previous: Size? = none
   loop {
     // This is why the chain behind any step is a valid route, in whatever order they're explored.
-    invariant are_sound(steps, candidates, bundle)
+    invariant are_sound(steps, candidates, storing, bundle)
 
     // Time only moves forward, so a contact that has been tried can't do better if it's tried
     // again.
@@ -76,13 +87,13 @@ pub fn earliest_route(candidates: [Candidate], bundle: Bundle) -> Route? {
     invariant if previous is some(at) {
       at < steps.size
         and steps[at].hop.to != bundle.destination
-        and is_explored(none, steps, candidates, bundle)
+        and is_explored(none, steps, candidates, storing, bundle)
     }
 
     invariant every at in 0..steps.size {
       previous == at
         or is_queued(at, arrivals.items())
-        or is_settled(steps[at].hop, steps, candidates, bundle)
+        or is_settled(steps[at].hop, steps, candidates, storing, bundle)
     }
 
     // Each round takes one arrival, and an arrival is only added by using up a departure.
@@ -90,9 +101,10 @@ pub fn earliest_route(candidates: [Candidate], bundle: Bundle) -> Route? {
 
     spec now = ready_after(previous, steps, bundle)
     known = steps.size
-    add_steps(edit steps, edit untried, previous, candidates, bundle)
+    add_steps(edit steps, edit untried, previous, candidates, storing, bundle)
     prove every at in 0..known {
-      is_queued(at, arrivals.items()) or is_settled(steps[at].hop, steps, candidates, bundle)
+      is_queued(at, arrivals.items())
+        or is_settled(steps[at].hop, steps, candidates, storing, bundle)
     }
 
     queue_steps(edit arrivals, steps, known, proof_only(now))
@@ -100,16 +112,16 @@ pub fn earliest_route(candidates: [Candidate], bundle: Bundle) -> Route? {
     // No route arrives before the soonest step that's queued, and there's none if no step is.
     spec queued = arrivals.items()
     prove every other: Route {
-      if is_possible(other, candidates, bundle) {
+      if is_possible(other, candidates, storing, bundle) {
         any arrival in queued { arrival.time <= other.arrival }
       }
     } by {
-      passes_through_queue(other, queued, steps, now, candidates, bundle)
+      passes_through_queue(other, queued, steps, now, candidates, storing, bundle)
     }
 
     next = try next_step(edit arrivals, steps, proof_only(now))
     if steps[next].hop.to == bundle.destination {
-      return trace_back(steps, next, candidates, bundle)
+      return trace_back(steps, next, candidates, storing, bundle)
     }
 
     previous = next
@@ -208,10 +220,11 @@ fn add_steps(
   edit untried: Map<Node, List<Size>>,
   previous: Size?,
   candidates: [Candidate],
+  storing: Set<Node>,
   bundle: Bundle,
 ) {
   require if previous is some(at) { at < steps.size }
-  proved require are_sound(steps, candidates, bundle)
+  proved require are_sound(steps, candidates, storing, bundle)
   proved require are_latest_first(untried, candidates)
   proved require misses_nothing(
     steps,
@@ -223,13 +236,13 @@ fn add_steps(
 
   spec now = ready_after(previous, old steps, bundle)
 
-  claim are_sound(steps, candidates, bundle)
+  claim are_sound(steps, candidates, storing, bundle)
   claim steps.size >= old steps.size
   claim (old steps).is_prefix_of(steps)
   claim every at in old steps.size..steps.size { steps[at].hop.end >= now }
   claim are_latest_first(untried, candidates)
   claim misses_nothing(steps, untried, now, candidates, bundle)
-  claim is_explored(hop_of(previous, old steps), steps, candidates, bundle)
+  claim is_explored(hop_of(previous, old steps), steps, candidates, storing, bundle)
   claim steps.size + count_of(untried) <= old steps.size + count_of(old untried)
 
   before: Hop? = if previous is some(at) { steps[at].hop } else { none }
@@ -238,7 +251,7 @@ fn add_steps(
   edit waiting = untried.get(node) else return
   spec first_size = waiting.size
   while waiting.last() is some(at) {
-    invariant are_sound(steps, candidates, bundle)
+    invariant are_sound(steps, candidates, storing, bundle)
     invariant (old steps).is_prefix_of(steps)
     invariant steps.size + waiting.size <= old steps.size + first_size
     invariant every added in old steps.size..steps.size { steps[added].hop.end >= ready }
@@ -250,7 +263,7 @@ fn add_steps(
     }
 
     Candidate { contact, basis } = candidate_at(candidates, at)
-    if before is some(hop) and not may_relay(hop, max(ready, contact.start)) { break }
+    if before is some(hop) and not may_relay(hop, max(ready, contact.start), storing) { break }
     spec steps_before = steps
     spec waiting_before = waiting
     _ = waiting.pop()
@@ -279,13 +292,22 @@ fn add_steps(
 }
 
 // Whether a relay that got a bundle by this hop may start to send it on at this time.
-fn may_relay(received: Hop, start: Moment) -> Bool { start < received.contact.end }
+fn may_relay(received: Hop, start: Moment, storing: Set<Node>) -> Bool {
+  start < received.contact.end or storing.has(received.to)
+}
 
-fn trace_back(steps: [Step], last: Size, candidates: [Candidate], bundle: Bundle) -> Route {
+fn trace_back(
+  steps: [Step],
+  last: Size,
+  candidates: [Candidate],
+  storing: Set<Node>,
+  bundle: Bundle,
+) -> Route {
   require last < steps.size
-  proved require are_sound(steps, candidates, bundle) and steps[last].hop.to == bundle.destination
+  proved require are_sound(steps, candidates, storing, bundle)
+    and steps[last].hop.to == bundle.destination
   claim terminates
-  claim result.is_in_time_order(bundle) and result.delivers(bundle)
+  claim result.is_in_time_order(bundle, storing.keys()) and result.delivers(bundle)
   claim result.arrival == steps[last].hop.end
   claim every hop in result.hops { is_offered(hop, candidates) }
 
@@ -293,7 +315,7 @@ fn trace_back(steps: [Step], last: Size, candidates: [Candidate], bundle: Bundle
   while steps[at].previous is some(previous) {
     invariant hops[0] == steps[last].hop and hops[hops.size - 1] == steps[at].hop
     invariant every hop in hops { is_usable(hop, candidates, bundle) }
-    invariant every i in 1..hops.size { follows(hops[i - 1], hops[i]) }
+    invariant every i in 1..hops.size { follows(hops[i - 1], hops[i], storing) }
     decreases at
 
     hops.push(steps[previous].hop)

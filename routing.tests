@@ -1,13 +1,14 @@
 import ./helpers { at, pass }
 
-fn route_over(contacts: [Contact], created: Int = 0, size: Int = 100) -> Route? {
+fn route_over(contacts: [Contact], created: Int, storing: [Node]) -> Route? {
   candidates = contacts.map(contact => Candidate { contact, basis: :confirmed })
-  earliest_route(candidates, Bundle { source: "a", destination: "z", created: at(created), size })
+  bundle = Bundle { source: "a", destination: "z", created: at(created), size: 100 }
+  earliest_route(candidates, Set.of(storing), bundle)
 }
 
 // Describes the route from a to z, with each hop's start and end in seconds.
-fn described(contacts: [Contact], created: Int = 0) -> Text {
-  route = route_over(contacts, created) else return "none"
+fn described(contacts: [Contact], created: Int = 0, storing: [Node] = []) -> Text {
+  route = route_over(contacts, created, storing) else return "none"
   route.hops.map(hop => "{hop.from}>{hop.to} {hop.start.seconds()}-{hop.end.seconds()}").join(", ")
 }
 
@@ -50,6 +51,31 @@ test "a route may return to a relay to catch a later contact" {
   expect described(contacts) == "a>b 0-10, b>c 50-60, c>b 60-70, b>z 500-510"
 }
 
+test "a storing relay may send as its contact ends, or long after" {
+  start = each(100, 1_000_000_000)
+  contacts = [pass("a", "b", 0, 100), pass("b", "z", start, start + 100)]
+  expect described(contacts, storing: ["b"]) == "a>b 0-10, b>z {start}-{start + 10}"
+}
+
+test "a storing relay still needs the whole bundle before it sends" {
+  first = pass("a", "b", 0, 10, 100)
+  expect described([first, pass("b", "z", 0, 100)], storing: ["b"]) == "a>b 0-10, b>z 10-20"
+  expect described([first, pass("b", "z", -81, 19)], storing: ["b"]) == "none"
+}
+
+test "a route may return to a relay that doesn't store, from one that does" {
+  contacts = [
+    pass("a", "b", 0, 100),
+    pass("b", "c", 50, 150),
+    pass("b", "c", 450, 550),
+    pass("b", "z", 500, 600),
+  ]
+
+  expect described(contacts) == "none"
+  expect described(contacts, storing: ["c"]) == "a>b 0-10, b>c 50-60, c>b 450-460, b>z 500-510"
+  expect described(contacts, storing: ["b", "c"]) == "a>b 0-10, b>z 500-510"
+}
+
 test "there's no route to or from an unknown node" {
   expect described([]) == "none"
   expect described([pass(each("a", "z"), "b", 0, 100)]) == "none"
@@ -57,5 +83,5 @@ test "there's no route to or from an unknown node" {
 
 test "a bundle that's created at its destination needs no hops" {
   bundle = Bundle { source: "a", destination: "a", created: at(7), size: 1 }
-  expect earliest_route([], bundle) == Route { hops: [], arrival: at(7) }
+  expect earliest_route([], Set(), bundle) == Route { hops: [], arrival: at(7) }
 }

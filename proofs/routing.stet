@@ -6,16 +6,23 @@ spec fn is_usable(hop: Hop, candidates: [Candidate], bundle: Bundle) -> Bool {
   hop.fits(bundle.size) and bundle.created <= hop.start and is_offered(hop, candidates)
 }
 
-spec fn follows(hop: Hop, before: Hop) -> Bool {
-  hop.from == before.to and before.end <= hop.start < before.contact.end
+spec fn follows(hop: Hop, before: Hop, storing: Set<Node>) -> Bool {
+  hop.from == before.to
+    and before.end <= hop.start
+    and (hop.start < before.contact.end or storing.has(hop.from))
 }
 
 // Every step is usable, and either leaves the source or follows an earlier step.
-spec fn are_sound(steps: [Step], candidates: [Candidate], bundle: Bundle) -> Bool {
+spec fn are_sound(
+  steps: [Step],
+  candidates: [Candidate],
+  storing: Set<Node>,
+  bundle: Bundle,
+) -> Bool {
   every at, step in steps {
     is_usable(step.hop, candidates, bundle)
       and if step.previous is some(previous) {
-        previous < at and follows(step.hop, steps[previous].hop)
+        previous < at and follows(step.hop, steps[previous].hop, storing)
       } else {
         step.hop.from == bundle.source
       }
@@ -78,11 +85,17 @@ spec fn ready_after(previous: Size?, steps: [Step], bundle: Bundle) -> Moment {
 }
 
 // Each hop that can follow this one is matched, or each that can leave the source if there's none.
-spec fn is_explored(before: Hop?, steps: [Step], candidates: [Candidate], bundle: Bundle) -> Bool {
+spec fn is_explored(
+  before: Hop?,
+  steps: [Step],
+  candidates: [Candidate],
+  storing: Set<Node>,
+  bundle: Bundle,
+) -> Bool {
   every hop: Hop {
     if is_usable(hop, candidates, bundle)
         and (if before is some(received) {
-          follows(hop, received)
+          follows(hop, received, storing)
         } else {
           hop.from == bundle.source
         }) {
@@ -116,8 +129,14 @@ spec fn is_queued(step: Int, arrivals: [Arrival]) -> Bool {
 }
 
 // The search has gone on from this hop, since it isn't the end of a route.
-spec fn is_settled(hop: Hop, steps: [Step], candidates: [Candidate], bundle: Bundle) -> Bool {
-  hop.to != bundle.destination and is_explored(hop, steps, candidates, bundle)
+spec fn is_settled(
+  hop: Hop,
+  steps: [Step],
+  candidates: [Candidate],
+  storing: Set<Node>,
+  bundle: Bundle,
+) -> Bool {
+  hop.to != bundle.destination and is_explored(hop, steps, candidates, storing, bundle)
 }
 
 // Follow any route from its source. Each hop is matched by a step, until one of those is still
@@ -128,12 +147,13 @@ proof fn passes_through_queue(
   steps: [Step],
   now: Moment,
   candidates: [Candidate],
+  storing: Set<Node>,
   bundle: Bundle,
 ) {
-  require is_possible(route, candidates, bundle) and bundle.source != bundle.destination
-  require is_queue(arrivals, steps, now) and is_explored(none, steps, candidates, bundle)
+  require is_possible(route, candidates, storing, bundle) and bundle.source != bundle.destination
+  require is_queue(arrivals, steps, now) and is_explored(none, steps, candidates, storing, bundle)
   require every at in 0..steps.size {
-    is_queued(at, arrivals) or is_settled(steps[at].hop, steps, candidates, bundle)
+    is_queued(at, arrivals) or is_settled(steps[at].hop, steps, candidates, storing, bundle)
   }
 
   claim any arrival in arrivals { arrival.time <= route.arrival }

@@ -1,7 +1,7 @@
 // Compares routes with a slow model that tries every chain of contacts. Times are in microseconds,
 // so that small numbers reach the ties and the rounding.
 
-import contacts { Bundle, Contact, Inference, Network, Steadiness }
+import contacts { Bundle, Contact, Inference, Network, Route, Steadiness }
 import random
 
 type Place = Int where 0 <= it < 5
@@ -13,7 +13,7 @@ type Job { source: Place, destination: Place, created: Small, size: Small }
 type State { node: Text, ready: Int, deadline: Int }
 
 // Lists every state that the bundle can reach, and returns the soonest at its destination.
-fn soonest(usable: [Contact], bundle: Bundle) -> Int? {
+fn soonest(usable: [Contact], storing: [Text], bundle: Bundle) -> Int? {
   var states: List<State> = [
     State { node: bundle.source, ready: bundle.created.micros(), deadline: Int.max_value() },
   ]
@@ -34,7 +34,8 @@ fn soonest(usable: [Contact], bundle: Bundle) -> Int? {
       if start >= deadline or end > closes { continue }
 
       other = if contact.pair.first == node { contact.pair.second } else { contact.pair.first }
-      states.push_unique(State { node: other, ready: end, deadline: closes })
+      next_deadline = if storing.has(other) { Int.max_value() } else { closes }
+      states.push_unique(State { node: other, ready: end, deadline: next_deadline })
     }
   }
 
@@ -56,42 +57,86 @@ fn Job.bundle(self) -> Bundle {
   }
 }
 
-// Returns how many hops the route has, or 0 if there's none.
-fn compare(links: [Link], job: Job) -> Int {
+// Expects that only storing nodes wait past their contact's end, and that none is visited twice.
+// Returns how many such waits there are.
+fn count_waits(route: Route, storing: [Text]) -> Int {
+  first = route.hops.first() else return 0
+  visited = route.hops.map(hop => hop.to) + [first.from]
+  expect storing.all(node => visited.count(one => one == node) <= 1)
+
+  var waits = 0
+  for at in 1..route.hops.size {
+    if route.hops[at].start < route.hops[at - 1].contact.end { continue }
+    expect storing.has(route.hops[at].from)
+    waits += 1
+  }
+
+  waits
+}
+
+// Returns the route, once it has been compared with the model's.
+fn compare(links: [Link], job: Job, storing_places: [Place] = []) -> Route? {
+  storing = storing_places.map(place => "n{place}")
   usable = links.filter(link => link.a != link.b).map(link => link.contact())
   var network = Network()
   for contact in usable { network.confirm(contact) }
+  for node in storing { network.declare_storing(node) }
 
   route = network.route(job.bundle())
-  expect route.map(found => found.arrival.micros()) == soonest(usable, job.bundle())
-  route?.hops.size else 0
+  expect route.map(found => found.arrival.micros()) == soonest(usable, storing, job.bundle())
+  if route is some(found) { _ = count_waits(found, storing) }
+  route
 }
 
 test "a route is found whenever there is one, and none is sooner" (links: [Link; 6], job: Job) {
   _ = compare(links, job)
 }
 
+test "the same holds whichever nodes store" (links: [Link; 6], job: Job, storing: [Place; 3]) {
+  _ = compare(links, job, storing[..each(1..=3)])
+}
+
+// Returns links that mostly join neighbors, from place 0 to place 4.
+fn busy_links(edit rng: random.Rng, count: Int, longest: Int) -> List<Link> {
+  var links = List<Link>()
+  for _ in 0..count {
+    a = rng.below(4)
+    b = min(a + 1 + rng.below(5) / 4, 4)
+    start = 1 + rng.below(20)
+    links.push(Link { a, b, start, length: 1 + rng.below(longest), volume: 1 + rng.below(12) })
+  }
+
+  links
+}
+
 test "the same holds in busy networks, where routes are longer" {
   var rng = random.new(1), long_routes = 0
   for _ in 0..3000 {
-    var links = List<Link>()
-    for _ in 0..8 {
-      a = rng.below(4)
-      b = min(a + 1 + rng.below(5) / 4, 4)
-      start = 1 + rng.below(20)
-      links.push(Link { a, b, start, length: 1 + rng.below(20), volume: 1 + rng.below(12) })
-    }
-
+    links = busy_links(edit rng, count: 8, longest: 20)
     job = Job { source: 0, destination: 4, created: 1 + rng.below(5), size: 1 + rng.below(3) }
-    if compare(links, job) >= 3 { long_routes += 1 }
+    if compare(links, job) is some(route) and route.hops.size >= 3 { long_routes += 1 }
   }
 
   expect long_routes >= 100
 }
 
+test "the same holds where contacts are short, so that storing nodes have to wait" {
+  var rng = random.new(1), waits = 0
+  for _ in 0..3000 {
+    links = busy_links(edit rng, count: 14, longest: 6)
+    job = Job { source: 0, destination: 4, created: 1 + rng.below(5), size: 1 + rng.below(3) }
+    var storing = List<Place>()
+    for _ in 0..1 + rng.below(4) { storing.push(rng.below(5)) }
+    route = compare(links, job, storing) else continue
+    waits += count_waits(route, storing.map(place => "n{place}"))
+  }
+
+  expect waits >= 200
+}
+
 test "a bundle that could bounce between parallel contacts still has no route" {
   link = Link { a: 0, b: 4, start: 20, length: 20, volume: 20 }
-  expect compare([link; 6], Job { source: 4, destination: 3, created: 19, size: 1 }) == 0
+  expect compare([link; 6], Job { source: 4, destination: 3, created: 19, size: 1 }) is none
 }
 
 // Returns a chain of four nodes. Each neighboring pair has logged a few passes that are more or
@@ -119,9 +164,11 @@ fn chain_with_history(edit rng: random.Rng) -> Network {
 }
 
 test "the marked call finds the soonest route over what's confirmed and what's listed as inferred" {
+  storing: List<Text> = each([], ["n1"], ["n0", "n2"])
   var rng = random.new(1), mixed_routes = 0, passes_under_way = 0
   for _ in 0..3000 {
-    network = chain_with_history(edit rng)
+    var network = chain_with_history(edit rng)
+    for node in storing { network.declare_storing(node) }
     steadiness = Steadiness { min_passes: 3 + rng.below(2), tolerance_percent: rng.below(40) }
     options = Inference { steadiness, passes_ahead: rng.below(5) }
     job = Job {
@@ -135,9 +182,12 @@ test "the marked call finds the soonest route over what's confirmed and what's l
     confirmed = network.confirmed_contacts()
     inferred = network.inferred_contacts(options)
 
-    expect network.route(bundle).map(found => found.arrival.micros()) == soonest(confirmed, bundle)
+    expect network.route(bundle).map(found => found.arrival.micros())
+      == soonest(confirmed, storing, bundle)
     route = network.route_with_inferred(bundle, options)
-    expect route.map(found => found.arrival.micros()) == soonest(inferred + confirmed, bundle)
+    expect route.map(found => found.arrival.micros())
+      == soonest(inferred + confirmed, storing, bundle)
+    if route is some(found) { _ = count_waits(found, storing) }
 
     hops = route?.hops else continue
     for hop in hops {
