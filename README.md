@@ -77,8 +77,8 @@ can wait at its source, but **a relay has to start sending before the contact th
 bundle ends, unless you've declared that it stores**. After `network.declare_storing("sat")`, both
 route calls let sat hold any bundle for any time. That's no weaker a guarantee, so a ban on the
 marked calls doesn't stop it. A route reserves nothing, so two bundles may be given the same part of
-a contact. `route_with_inferred` may use predictions even where `route`
-arrives just as soon, so compare the two arrivals if you'd rather not rely on one.
+a contact. `route_with_inferred` uses predictions only if they arrive sooner than confirmed contacts
+alone would, even by a microsecond, and then it may not use the fewest.
 
 **Size.** An optimized build loads 230,000 passes, predicts and routes in about 0.2 s. Each
 marked call works through the whole log again, which is about 25 ms of that. In a development build,

@@ -267,6 +267,7 @@ pub fn Network.route(self, bundle: Bundle) -> Route? {
 }
 
 // Like route, but may also use what inferred_contacts returns. Each hop says which kind it's on.
+// If confirmed contacts alone arrive as soon, the route has no inferred hop.
 pub restricted fn Network.route_with_inferred(
   self,
   bundle: Bundle,
@@ -297,6 +298,15 @@ pub restricted fn Network.route_with_inferred(
     }
   }
 
+  // A prediction is only used if confirmed contacts alone would arrive later, or not at all.
+  claim every other: Route {
+    if other.is_in_time_order(bundle, @storing_nodes())
+        and other.delivers(bundle)
+        and @is_confirmed(other) {
+      result is some(route) and (@is_confirmed(route) or route.arrival < other.arrival)
+    }
+  }
+
   confirmed = candidates_for(bundle, @confirmed_contacts(), :confirmed)
   inferred = candidates_for(bundle, @infer(options), :inferred)
   prove every other: Route {
@@ -307,7 +317,12 @@ pub restricted fn Network.route_with_inferred(
     }
   }
 
-  earliest_route(confirmed + inferred, @storing, bundle)
+  soonest = try earliest_route(confirmed + inferred, @storing, bundle)
+  if soonest.hops.all(leg => leg.basis == :confirmed) { return soonest }
+
+  // This takes a second search, since the first keeps only the soonest hop over each contact, and
+  // a later one that's reached without predictions may arrive in the end at the same moment.
+  if @route(bundle) is some(sure) and sure.arrival <= soonest.arrival { sure } else { soonest }
 }
 
 // Contacts that are already over are left out, since a network keeps them all.

@@ -82,3 +82,39 @@ test "a storing relay waits for a predicted pass, but only in the marked call" {
   expect route.hops.map(hop => hop.basis) == [:confirmed, :inferred]
   expect route.arrival == at("10:40") + 30s
 }
+
+// North reaches sat by a predicted pass at 10:40:30, or by two confirmed hops at 10:43:30.
+fn two_ways_to_sat(last: Contact) -> Network {
+  var network = network_of([pass("north", "relay", "10:42"), pass("relay", "sat", "10:43"), last])
+  log_passes(edit network, "north", "sat")
+  network
+}
+
+test "a prediction isn't used where confirmed contacts arrive as soon" {
+  var network = two_ways_to_sat(pass("sat", "south", "10:48"))
+  if each(false, true) { network.declare_storing("sat") }
+
+  route = network.route_with_inferred(bundle()) else panic("there's a route")
+  expect route.hops.map(hop => hop.basis) == [:confirmed, :confirmed, :confirmed]
+  expect route.arrival == at("10:48") + 30s
+}
+
+test "a prediction is used where it arrives sooner" {
+  network = two_ways_to_sat(pass("sat", "south", "10:43"))
+  expect network.route(bundle())?.arrival == at("10:44")
+
+  route = network.route_with_inferred(bundle()) else panic("there's a route")
+  expect route.hops[0].basis == :inferred and route.hops[0].contact.start == at("10:40")
+  expect route.arrival == at("10:43") + 30s
+}
+
+test "one microsecond is enough of a gain" {
+  gain = each(0us, 1us)
+  opens = at("10:43") + 30s - gain
+  network = two_ways_to_sat(Contact("sat", "south", opens, opens + 10m, 6_000_000))
+  expect network.route(bundle())?.arrival == at("10:44")
+
+  route = network.route_with_inferred(bundle()) else panic("there's a route")
+  expect route.arrival == at("10:44") - gain
+  expect route.hops.any(hop => hop.basis == :inferred) == (gain > 0us)
+}

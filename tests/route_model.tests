@@ -202,3 +202,22 @@ test "the marked call finds the soonest route over what's confirmed and what's l
 
   expect mixed_routes >= 50 and passes_under_way >= 50
 }
+
+test "the marked call uses a prediction just when confirmed contacts alone would be later" {
+  storing: List<Text> = each([], ["n1", "n2"])
+  var rng = random.new(1), ties = 0, gains = 0
+  for _ in 0..2000 {
+    var network = chain_with_history(edit rng)
+    for node in storing { network.declare_storing(node) }
+    for link in busy_links(edit rng, count: 8, longest: 8) { network.confirm(link.contact()) }
+
+    bundle = Job { source: 0, destination: 4, created: 1, size: 1 }.bundle()
+    options = Inference { steadiness: Steadiness { min_passes: 3, tolerance_percent: 20 } }
+    route = network.route_with_inferred(bundle, options) else continue
+    is_tie = soonest(network.confirmed_contacts(), storing, bundle) == route.arrival.micros()
+    expect route.hops.all(hop => hop.basis == :confirmed) == is_tie
+    if is_tie { ties += 1 } else { gains += 1 }
+  }
+
+  expect ties >= 100 and gains >= 100
+}
