@@ -1,4 +1,4 @@
-// Runs a year of passes for 40 pairs, a route of 50,000 hops and a long schedule, to catch work
+// Runs a year of passes for 40 pairs, routes of 50,000 hops and a long schedule, to catch work
 // that's quadratic.
 import contacts { Bundle, Contact, Inference, Network }
 
@@ -39,6 +39,28 @@ fn a_long_route() {
   if network.route(bundle)?.hops.size != hop_count { panic("the route follows the whole chain") }
 }
 
+// Every relay stores, and has to wait. A predicted pass gets to the first one sooner, but gains
+// nothing in the end, so the marked call searches the whole chain twice.
+fn a_long_stored_route() {
+  hop_count = 50_000
+  now = Moment.epoch()
+  var network = Network()
+  for n in 0..hop_count {
+    start = now + (n + 1) * 1h
+    network.confirm(Contact("n{n}", "n{n + 1}", start, start + 2m, 1000))
+    network.declare_storing("n{n}")
+  }
+
+  for n in 1..=4 {
+    network.observe(Contact("n0", "n1", now - orbit * n, now - orbit * n + 2m, 1000))
+  }
+
+  bundle = Bundle { source: "n0", destination: "n{hop_count}", created: now, size: 1 }
+  route = network.route_with_inferred(bundle) else panic("every relay stores")
+  if route.hops.size != hop_count { panic("the route follows the whole chain") }
+  if route.hops.any(hop => hop.basis == :inferred) { panic("no prediction is needed") }
+}
+
 // A link opens every five minutes. Its last two years were confirmed, and the next two are wanted.
 fn a_long_schedule() {
   pass_count = 210_000
@@ -58,5 +80,6 @@ fn a_long_schedule() {
 fn main() {
   a_year_of_passes()
   a_long_route()
+  a_long_stored_route()
   a_long_schedule()
 }

@@ -47,8 +47,16 @@ fn try_shape(pair_count: Int, placement: Placement) {
   if network.patterns().size != pair_count { panic("every pair is steady") }
   if network.inferred_contacts(options).size != expected { panic("the predictions are wrong") }
 
-  // The search has to try everything before it gives up.
-  bundle = Bundle { source: "hub", destination: "nowhere", created: now, size: 1 }
+  search_in_vain(network, now, options)
+
+  network.declare_storing("hub")
+  for pair in 0..pair_count { network.declare_storing("n{pair}") }
+  search_in_vain(network, now, options)
+}
+
+// The search has to try everything before it gives up.
+fn search_in_vain(network: Network, created: Moment, options: Inference) {
+  bundle = Bundle { source: "hub", destination: "nowhere", created, size: 1 }
   if network.route(bundle) is not none or network.route_with_inferred(bundle, options) is not none {
     panic("no contact reaches the destination")
   }

@@ -1,5 +1,6 @@
 #!/bin/sh
-# Adds the package to a new program, to show that an importer can ban inferred contacts.
+# Adds the package to a new program, to show that an importer can ban inferred contacts, and still
+# use storing nodes.
 set -e
 
 package=$PWD
@@ -13,7 +14,16 @@ stet add "$package" dtn/contacts
 # Builds a program that prints this expression.
 build() {
   cat > src/main.stet <<END
-import dtn/contacts { Bundle, Network }
+import dtn/contacts { Bundle, Contact, Network }
+
+fn storing_relay() -> Network {
+  now = Moment.epoch()
+  var network = Network()
+  network.confirm(Contact("a", "sat", now, now + 1m, 100))
+  network.confirm(Contact("sat", "b", now + 1h, now + 61m, 100))
+  network.declare_storing("sat")
+  network
+}
 
 fn main() {
   bundle = Bundle { source: "a", destination: "b", created: Moment.epoch(), size: 1 }
@@ -38,6 +48,8 @@ marked_list='Network().inferred_contacts().is_empty()'
 expect_allowed "$marked_route and $marked_list"
 
 printf '\nlimits src/main.stet\n  nobody may use other opt-outs\n' >> package.stet
-expect_allowed 'Network().route(bundle) is none and Network().patterns().is_empty()'
+plain='Network().route(bundle) is none and Network().patterns().is_empty()'
+stored='storing_relay().route(bundle) is not none and storing_relay().storing_nodes().size == 1'
+expect_allowed "$plain and $stored"
 expect_banned "$marked_route" route_with_inferred
 expect_banned "$marked_list" inferred_contacts
