@@ -323,6 +323,7 @@ fn trace_back(
   }
 
   hops.reverse()
+  prove every i in 1..hops.size { follows(hops[i], hops[i - 1], storing) }
   Route { hops, arrival: steps[last].hop.end }
 }
 
