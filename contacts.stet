@@ -249,6 +249,7 @@ pub fn Network.route(self, bundle: Bundle) -> Route? {
     route.is_in_time_order(bundle, @storing_nodes()) and route.delivers(bundle)
   }
 
+  claim if result is some(route) { route.never_returns_to(@storing_nodes()) }
   claim if result is some(route) {
     every leg in route.hops {
       leg.basis == :confirmed and @confirmed_contacts().has(leg.contact)
@@ -280,6 +281,7 @@ pub restricted fn Network.route_with_inferred(
     route.is_in_time_order(bundle, @storing_nodes()) and route.delivers(bundle)
   }
 
+  claim if result is some(route) { route.never_returns_to(@storing_nodes()) }
   claim if result is some(route) {
     every leg in route.hops {
       match leg.basis {

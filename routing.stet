@@ -24,6 +24,15 @@ pub spec fn Route.is_in_time_order(self, bundle: Bundle, storing: [Node]) -> Boo
   }
 }
 
+// Once a hop has left one of these nodes, no hop arrives there.
+pub spec fn Route.never_returns_to(self, nodes: [Node]) -> Bool {
+  every j in 0..@hops.size {
+    every i in 0..j {
+      if nodes.has(@hops[i].from) { @hops[j].to != @hops[i].from }
+    }
+  }
+}
+
 // The hops lead from the source to the destination, each fits its contact, and no node sends the
 // bundle before it has all of it.
 pub spec fn Route.delivers(self, bundle: Bundle) -> Bool {
@@ -65,6 +74,7 @@ pub fn earliest_route(candidates: [Candidate], storing: Set<Node>, bundle: Bundl
     every hop in route.hops { is_offered(hop, candidates) }
   }
 
+  claim if result is some(route) { route.never_returns_to(storing.keys()) }
   claim every other: Route {
     if is_possible(other, candidates, storing, bundle) {
       result is some(route) and route.arrival <= other.arrival
@@ -78,6 +88,10 @@ pub fn earliest_route(candidates: [Candidate], storing: Set<Node>, bundle: Bundl
   loop {
     // This is why the chain behind any step is a valid route, in whatever order they're explored.
     invariant are_sound(steps, candidates, storing, bundle)
+
+    // This is why no chain comes back to a storing node.
+    invariant leaves_each_once(steps, storing) and are_used_up(steps, untried, storing)
+    invariant every step in steps { step.hop.from != bundle.destination }
 
     // Time only moves forward, so a contact that has been tried can't do better if it's tried
     // again.
@@ -225,6 +239,7 @@ fn add_steps(
 ) {
   require if previous is some(at) { at < steps.size }
   proved require are_sound(steps, candidates, storing, bundle)
+  proved require leaves_each_once(steps, storing) and are_used_up(steps, untried, storing)
   proved require are_latest_first(untried, candidates)
   proved require misses_nothing(
     steps,
@@ -237,9 +252,11 @@ fn add_steps(
   spec now = ready_after(previous, old steps, bundle)
 
   claim are_sound(steps, candidates, storing, bundle)
+  claim leaves_each_once(steps, storing) and are_used_up(steps, untried, storing)
   claim steps.size >= old steps.size
   claim (old steps).is_prefix_of(steps)
   claim every at in old steps.size..steps.size { steps[at].hop.end >= now }
+  claim every at in old steps.size..steps.size { steps[at].previous == previous }
   claim are_latest_first(untried, candidates)
   claim misses_nothing(steps, untried, now, candidates, bundle)
   claim is_explored(hop_of(previous, old steps), steps, candidates, storing, bundle)
@@ -255,6 +272,11 @@ fn add_steps(
     invariant (old steps).is_prefix_of(steps)
     invariant steps.size + waiting.size <= old steps.size + first_size
     invariant every added in old steps.size..steps.size { steps[added].hop.end >= ready }
+    invariant every added in old steps.size..steps.size {
+      steps[added].previous == previous and steps[added].hop.from == node
+    }
+
+    invariant waiting.size <= first_size and leaves_each_once(steps, storing)
     invariant is_latest_first(waiting, candidates)
     invariant every hop: Hop {
       if is_usable(hop, candidates, bundle) and hop.start >= ready and hop.from == node {
@@ -288,6 +310,16 @@ fn add_steps(
     }
   }
 
+  prove if storing.has(node) { waiting.is_empty() }
+  prove if storing.has(node) { waiting_at(untried, node).is_empty() }
+  prove every other: Node {
+    if other != node { waiting_at(untried, other) == waiting_at(old untried, other) }
+  }
+
+  prove every at, step in steps {
+    step.hop.from == node or (at < old steps.size and step == (old steps)[at])
+  }
+
   proof matches_stay(old steps, steps)
 }
 
@@ -306,8 +338,11 @@ fn trace_back(
   require last < steps.size
   proved require are_sound(steps, candidates, storing, bundle)
     and steps[last].hop.to == bundle.destination
+  proved require leaves_each_once(steps, storing)
+  proved require every step in steps { step.hop.from != bundle.destination }
   claim terminates
   claim result.is_in_time_order(bundle, storing.keys()) and result.delivers(bundle)
+  claim result.never_returns_to(storing.keys())
   claim result.arrival == steps[last].hop.end
   claim every hop in result.hops { is_offered(hop, candidates) }
 
@@ -316,6 +351,14 @@ fn trace_back(
     invariant hops[0] == steps[last].hop and hops[hops.size - 1] == steps[at].hop
     invariant every hop in hops { is_usable(hop, candidates, bundle) }
     invariant every i in 1..hops.size { follows(hops[i - 1], hops[i], storing) }
+    invariant every hop in hops { hop.from != bundle.destination }
+    invariant every i in 0..hops.size - 1 { is_new_if_storing(hops[i].from, steps, at, storing) }
+    invariant every j in 0..hops.size {
+      every i in 0..j {
+        if storing.has(hops[i].from) { hops[i].from != hops[j].from }
+      }
+    }
+
     decreases at
 
     hops.push(steps[previous].hop)

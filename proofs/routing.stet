@@ -29,6 +29,29 @@ spec fn are_sound(
   }
 }
 
+// If the node stores, no step up to and including the last one leaves it.
+spec fn is_new_if_storing(node: Node, steps: [Step], last: Int, storing: Set<Node>) -> Bool {
+  every at, step in steps {
+    if at <= last and storing.has(node) { step.hop.from != node }
+  }
+}
+
+// Nothing had left a storing node before the step that the search went on from to leave it.
+spec fn leaves_each_once(steps: [Step], storing: Set<Node>) -> Bool {
+  every step in steps {
+    if step.previous is some(previous) {
+      is_new_if_storing(step.hop.from, steps, previous, storing)
+    }
+  }
+}
+
+// A storing node that some step leaves has no contact left to try.
+spec fn are_used_up(steps: [Step], untried: Map<Node, List<Size>>, storing: Set<Node>) -> Bool {
+  every step in steps {
+    if storing.has(step.hop.from) { waiting_at(untried, step.hop.from).is_empty() }
+  }
+}
+
 spec fn count_of(untried: Map<Node, List<Size>>) -> Int {
   untried.values().sum(waiting => waiting.size)
 }
