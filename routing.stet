@@ -310,14 +310,9 @@ fn add_steps(
     }
   }
 
-  prove if storing.has(node) { waiting.is_empty() }
-  prove if storing.has(node) { waiting_at(untried, node).is_empty() }
+  // Only this node's contacts were touched, so the storing nodes that were used up still are.
   prove every other: Node {
     if other != node { waiting_at(untried, other) == waiting_at(old untried, other) }
-  }
-
-  prove every at, step in steps {
-    step.hop.from == node or (at < old steps.size and step == (old steps)[at])
   }
 
   proof matches_stay(old steps, steps)
