@@ -70,7 +70,7 @@ can be left out.
 | `Steadiness.min_passes` | 4 | How many of the latest passes have to be evenly spaced. It's at least 3. |
 | `Steadiness.tolerance_percent` | 2 | How much longer their longest gap may be than their shortest. |
 | `Inference.steadiness` | the above | Which pairs are predicted. |
-| `Inference.passes_ahead` | 48 | How many periods after its last logged pass a pair is predicted for. |
+| `Inference.passes_ahead` | 48 | How many periods after its last logged pass a pair is predicted for. It has no limit, and memory grows with it. |
 
 **Routes.** A contact works in both directions, at a rate of its volume over its duration. A bundle
 can wait at its source, but **a relay has to start sending before the contact that brought the
@@ -81,9 +81,10 @@ a contact. `route_with_inferred` uses predictions only if they arrive sooner tha
 alone would, even by a microsecond, and then it may not use the fewest.
 
 **Size.** An optimized build loads 230,000 passes, predicts and routes in about 0.2 s. Each
-marked call works through the whole log again, which is about 25 ms of that. In a development build,
-such as `stet run` makes, loading takes about 40 s, and four times as long for twice as many. So use
-`stet build` for a large log, and keep the logs in your tests small.
+marked call works through the whole log again, which is about 25 ms of that, and
+`route_with_inferred` searches twice if the first route that it finds has a prediction. In a
+development build, such as `stet run` makes, loading takes about 40 s, and four times as long for
+twice as many. So use `stet build` for a large log, and keep the logs in your tests small.
 
 ## What's proved
 These hold for any network, and for whatever options you pass.
@@ -104,30 +105,38 @@ These hold for any network, and for whatever options you pass.
 - Every hop that `route` returns is on a confirmed contact. So is every hop that
   `route_with_inferred` labels as confirmed, and its other hops are on contacts that
   `inferred_contacts` lists for the same options.
-- Every route is in time order: each hop starts before the previous contact ends, and never before
-  the bundle was created.
+- Every route is in time order. No hop starts before the bundle was created, and a relay that isn't
+  declared as storing starts sending before the contact that brought the bundle ends.
 - Every route leads from the source to the destination. No node sends the bundle before it has all
   of it, and each hop fits in its contact's time and volume.
-- If any route keeps those rules, the call returns one, and none of them arrives sooner. For `route`
-  that's among the routes over confirmed contacts, and for `route_with_inferred`, over both kinds.
+- If any route keeps those rules, counting waits at storing nodes, the call returns one, and none of
+  them arrives sooner. For `route` that's among the routes over confirmed contacts, and for
+  `route_with_inferred`, over both kinds.
+- `route_with_inferred` uses a prediction only if every route over confirmed contacts alone arrives
+  later, or there's none.
+- No route comes back to a storing node that it has left.
 
 **Calls**
 - `patterns`, `inferred_contacts`, `route` and `route_with_inferred` always end, and never panic.
 - Adding contacts loses none, and observing never confirms one. A CSV text that fails adds nothing.
+- `storing_nodes` lists just the nodes that were declared, once each, in the order they were first
+  declared. Only an empty name is refused. Declaring changes no contact, and adding contacts changes
+  no declaration.
 
 **Where the proofs stop.** They start from the contacts that a network holds, so they don't say that
 a CSV text was read correctly. They say nothing about time or memory, and a huge `passes_ahead` can
-use up both. They don't say that a route has the fewest hops, or the fewest predictions. Nor can
-they say that a predicted pass will happen.
+use up both. They don't say that a route has the fewest hops, or that one which needs
+predictions has the fewest. Nor can they say that a predicted pass will happen.
 
 ## What's only tested
 - That CSV rows are read correctly, that bad ones are refused, and that reading doesn't panic.
 - That the options' defaults are those in the table.
 - That `patterns` lists each pair once, in the order they were first logged.
 - That a bundle that's created at its destination gets a route with no hops.
-- That an importer's ban refuses both marked calls.
-- That a year of passes, a route of 50,000 hops, and 200,000 each of logged, confirmed and predicted
-  contacts can be handled in seconds.
+- That predictions keep up with a period that shrinks by 30 s over a year.
+- That an importer's ban refuses both marked calls, and allows storing nodes.
+- That a year of passes can be handled in seconds. So can a route of 50,000 hops, and 200,000 each
+  of logged, confirmed and predicted contacts, with or without storing nodes.
 
 Patterns, predictions and both kinds of route are also compared with slow models, in tests/.
 
