@@ -15,10 +15,15 @@ None.
 6. If any route keeps those rules, counting waits at storing nodes, I get one, and none arrives
    sooner. With the marked call, that counts every prediction that's listed for my options, even
    one that's under way.
-7. Only a pair that's steady by my options is predicted, and each prediction is a whole number of
-   periods after its last pass.
+7. Between a ground station and any other kind of node, a pass is predicted only from a series
+   that's steady by my options and hasn't lapsed, and it's centred a whole number of periods after
+   that series' latest middle. Any other pair is predicted only if it's steady by my options, a
+   whole number of periods after its last pass.
 8. My route uses a prediction only if confirmed contacts alone would arrive later, or not at all.
 9. My route never comes back to a storing node that it has left.
+10. No two predictions of a pair overlap.
+11. Declaring a ground station changes no route over confirmed contacts, and no pattern or
+    prediction of a pair without it.
 
 ## Other rules
 - Node names are compared exactly. CSV cells and column names lose the spaces around them, but a
@@ -30,7 +35,8 @@ None.
 - Log entries of a pair that overlap or touch are one pass when finding the period, as when both
   nodes log it. Each entry still counts by itself for the smallest volume and shortest duration.
 - A pair's steady run is the longest one that ends at its latest pass. So a missed or extra pass
-  stops the pair's predictions until a new run is long enough.
+  stops the pair's predictions until a new run is long enough. A pair with exactly one ground
+  station has daily series instead, whose rules are below.
 - The period is the mean of that run's latest 24 gaps between starts, or of all its gaps if it has
   fewer, rounded down to a microsecond. A pattern's `passes` counts the whole run.
 - A prediction is dropped if it starts before the pair's last logged pass ends, though it may start
@@ -43,9 +49,9 @@ None.
 - A bundle has at least 1 byte and is never split. A transfer's time is rounded up to a
   microsecond, and there's no allowance for light time.
 - A node stores only if it's declared to, and then any amount for any time, in both route calls.
-- A node may be declared as storing before or after its contacts are added, or have none. Declaring
-  it twice is the same as once, and an empty name is refused. Storing nodes are listed in the order
-  they were first declared.
+- A node may be declared as storing, or as a ground station, before or after its contacts are added,
+  or have none. Declaring it twice is the same as once, and an empty name is refused. Each kind is
+  listed in the order they were first declared, and neither declaration implies the other.
 - Declaring a storing node changes no pattern and no prediction.
 - A route may return to a relay that doesn't store, if that's how it keeps rule 4 until a later
   contact opens.
@@ -53,3 +59,22 @@ None.
   nor are fewer predictions once any is needed.
 - A bundle that's created at its destination gets a route with no hops. Otherwise an unknown node
   has no route.
+
+For a pair with exactly one ground station:
+- A pass's middle is halfway from its start to its end, rounded down to a microsecond.
+- A pass's forerunner is the pair's pass whose middle is nearest to 23 h 45 min before its own, and
+  no more than an hour from that. Of two as near, it's the earlier. There may be none.
+- A series ends at each pass that is no pass's forerunner, and runs back through forerunners as far
+  as they go. Two series may share earlier passes.
+- A series gets its steady run and its period as another pair does, but from the gaps between its
+  middles.
+- A series has lapsed if its first prediction would start before the pair's last logged pass ends,
+  whatever `days_ahead` is. It then gives no pattern and no predictions.
+- The pair has a pattern for each steady series that hasn't lapsed. They're listed together at the
+  pair's place, earliest latest pass first, and `last_start` is that pass's start, not its middle.
+- Each such series is predicted for 1 to `days_ahead` periods after its latest middle, and
+  `passes_ahead` doesn't apply. A prediction that's dropped still counts toward `days_ahead`.
+- A prediction has the whole pair's smallest volume and shortest duration. It starts half that
+  duration, rounded down to a microsecond, before its predicted middle.
+- Two predictions that would overlap are both dropped, even if one would be dropped anyway, for a
+  confirmed contact or for running past the last `Moment`. Touching isn't overlapping.
