@@ -46,7 +46,8 @@ With `route_with_inferred` in place of `route`, the bundle takes a predicted pas
 | `observe(contact)`, `observe_csv(text)` | Logs passes that were seen, in any order. Make a contact with `Contact(a, b, start, end, bytes)`. |
 | `confirm(contact)`, `confirm_csv(text)` | Records contacts that an operator has confirmed. |
 | `declare_storing(name)` | Declares that a node stores bundles. It fails if the name is empty. |
-| `observed_contacts()`, `confirmed_contacts()`, `storing_nodes()` | Lists what was added. |
+| `declare_ground_station(name)` | Declares that a node is a ground station. It fails if the name is empty. |
+| `observed_contacts()`, `confirmed_contacts()`, `storing_nodes()`, `ground_stations()` | Lists what was added. |
 | `patterns(steadiness)` | Lists the steady pairs and their periods. |
 | `route(bundle)` | Returns the route over confirmed contacts that arrives soonest, or none. |
 | `inferred_contacts(inference)` | **Marked.** Lists the predicted passes, in time order. |

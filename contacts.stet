@@ -32,14 +32,19 @@ pub type Pattern = periods.Pattern
 pub type Inference = inference.Inference
 
 // What's known of a network: the passes that were seen, the future contacts that an operator has
-// confirmed, and the nodes that store bundles.
-pub type Network { observed: ContactTable, confirmed: ContactTable, storing: Set<Node> }
+// confirmed, the nodes that store bundles, and those that are ground stations.
+pub type Network {
+  observed: ContactTable,
+  confirmed: ContactTable,
+  storing: Set<Node>,
+  stations: Set<Node>,
+}
 
 pub fn Network.new() -> Network {
   claim result.observed_contacts().is_empty() and result.confirmed_contacts().is_empty()
-  claim result.storing_nodes().is_empty()
+  claim result.storing_nodes().is_empty() and result.ground_stations().is_empty()
 
-  Network { observed: ContactTable(), confirmed: ContactTable(), storing: Set() }
+  Network { observed: ContactTable(), confirmed: ContactTable(), storing: Set(), stations: Set() }
 }
 
 pub fn Network.observed_contacts(self) -> [Contact] { @observed.all() }
@@ -49,11 +54,15 @@ pub fn Network.confirmed_contacts(self) -> [Contact] { @confirmed.all() }
 // Returns the nodes that store bundles, in the order they were first declared.
 pub fn Network.storing_nodes(self) -> List<Node> { @storing.keys() }
 
+// Returns the ground stations, in the order they were first declared.
+pub fn Network.ground_stations(self) -> List<Node> { @stations.keys() }
+
 // Logs a pass that was seen. Passes may be logged in any order.
 pub fn Network.observe(edit self, take seen: Contact) {
   claim @observed_contacts() == (old self).observed_contacts() + [old seen]
   claim @confirmed_contacts() == (old self).confirmed_contacts()
   claim @storing_nodes() == (old self).storing_nodes()
+  claim @ground_stations() == (old self).ground_stations()
 
   @observed.add(seen)
 }
@@ -63,6 +72,7 @@ pub fn Network.confirm(edit self, take promised: Contact) {
   claim @confirmed_contacts() == (old self).confirmed_contacts() + [old promised]
   claim @observed_contacts() == (old self).observed_contacts()
   claim @storing_nodes() == (old self).storing_nodes()
+  claim @ground_stations() == (old self).ground_stations()
 
   @confirmed.add(promised)
 }
@@ -76,6 +86,7 @@ pub fn Network.observe_csv(edit self, text: Str) fails ReadError {
 
   claim @confirmed_contacts() == (old self).confirmed_contacts()
   claim @storing_nodes() == (old self).storing_nodes()
+  claim @ground_stations() == (old self).ground_stations()
 
   for seen in read_contacts(text) { @observe(seen) }
 }
@@ -89,6 +100,7 @@ pub fn Network.confirm_csv(edit self, text: Str) fails ReadError {
 
   claim @observed_contacts() == (old self).observed_contacts()
   claim @storing_nodes() == (old self).storing_nodes()
+  claim @ground_stations() == (old self).ground_stations()
 
   for promised in read_contacts(text) { @confirm(promised) }
 }
@@ -102,9 +114,25 @@ pub fn Network.declare_storing(edit self, node: Str) fails ContactError {
   claim @storing_nodes() == if fails or before.has(node) { before } else { before + [node] }
   claim @observed_contacts() == (old self).observed_contacts()
   claim @confirmed_contacts() == (old self).confirmed_contacts()
+  claim @ground_stations() == (old self).ground_stations()
 
   if node.is_empty() { fail :unnamed_node }
   @storing.add(node)
+}
+
+// Declares that a node is a ground station. It needn't have any contacts yet, and declaring it
+// again changes nothing.
+pub fn Network.declare_ground_station(edit self, node: Str) fails ContactError {
+  spec before = (old self).ground_stations()
+
+  claim fails == node.is_empty()
+  claim @ground_stations() == if fails or before.has(node) { before } else { before + [node] }
+  claim @observed_contacts() == (old self).observed_contacts()
+  claim @confirmed_contacts() == (old self).confirmed_contacts()
+  claim @storing_nodes() == (old self).storing_nodes()
+
+  if node.is_empty() { fail :unnamed_node }
+  @stations.add(node)
 }
 
 pub spec fn Network.history_of(self, pair: Pair) -> [Contact] {

@@ -181,3 +181,20 @@ test "declaring changes no pattern and no prediction" {
   expect network.patterns() == steady_network().patterns()
   expect network.inferred_contacts() == steady_network().inferred_contacts()
 }
+
+test "ground stations are listed once each, and needn't have any contacts" {
+  var network = steady_network()
+  expect network.ground_stations().is_empty()
+
+  for node in ["ground", "dish", "ground", "Ground"] { network.declare_ground_station(node) }
+  expect network.declare_ground_station("") fails :unnamed_node
+  expect network.ground_stations() == ["ground", "dish", "Ground"]
+}
+
+test "neither declaration implies the other, and a node may have both" {
+  var network = Network()
+  for node in ["ground", "both"] { network.declare_ground_station(node) }
+  for node in ["both", "sat"] { network.declare_storing(node) }
+  expect network.ground_stations() == ["ground", "both"]
+  expect network.storing_nodes() == ["both", "sat"]
+}
