@@ -17,6 +17,15 @@ const recent_gaps = 24
 // 24 gaps, or of all its gaps if it has fewer.
 pub data Pattern { pair: Pair, period: Duration, passes: Int, last_start: Moment }
 
+// One log entry, or several that overlap or touch.
+pub data Pass { start: Moment, end: Moment } where start < end
+
+// Halfway from the start to the end, rounded down to a microsecond.
+pub fn Pass.middle(self) -> Moment { @start + (@end - @start) / 2 }
+
+// The length and the period of a steady run.
+pub data Run { passes: Int, period: Duration }
+
 // Whether a pass of the history's pair starts at this time. An entry that starts during an earlier
 // one, or just as it ends, belongs to that one's pass.
 spec fn starts_a_pass(history: [Contact], time: Moment) -> Bool {
@@ -89,15 +98,21 @@ pub fn find_pattern(history: [Contact], steadiness: Steadiness) -> Pattern? {
   }
 
   pair = (try history.first()).pair
-  starts = pass_starts(history)
-  run = latest_steady_run(starts, steadiness.tolerance_percent)
+  starts = merge_entries(history).map(pass => pass.start)
+  Run { passes, period } = try find_run(starts, steadiness)
+  proof mean_gap_is_longer_than_a_pass(history, starts.size - min(passes, 25), starts.size - 1)
+  Pattern { pair, period, passes, last_start: starts[starts.size - 1] }
+}
+
+// Returns the steady run that the times end with, or none if it's too short.
+pub fn find_run(times: [Moment], steadiness: Steadiness) -> Run? {
+  proved require are_rising(times)
+
+  run = latest_steady_run(times, steadiness.tolerance_percent)
   if run.size < steadiness.min_passes { return none }
 
-  last_start = run[run.size - 1]
   gaps = min(run.size - 1, recent_gaps)
-  period = (last_start - run[run.size - 1 - gaps]) / gaps
-  proof mean_gap_is_longer_than_a_pass(history, starts.size - 1 - gaps, starts.size - 1)
-  Pattern { pair, period, passes: run.size, last_start }
+  Run { passes: run.size, period: (run[run.size - 1] - run[run.size - 1 - gaps]) / gaps }
 }
 
 // A pattern's run is the longest even one, so no other pattern fits the same starts.
@@ -127,37 +142,22 @@ proof fn mean_gap_is_longer_than_a_pass(history: [Contact], first: Int, last: In
   }
 }
 
-// Returns when each pass started, in order. Entries that overlap or touch are one pass, as when
-// both nodes log it.
-fn pass_starts(history: [Contact]) -> List<Moment> {
-  claim result == logged_starts(history)
+// Returns the passes in order. Entries that overlap or touch are one pass, as when both nodes log
+// it.
+pub fn merge_entries(history: [Contact]) -> List<Pass> {
+  claim result.map(pass => pass.start) == logged_starts(history)
 
   spans = history.map(seen => (seen.start, seen.end)).sorted()
-  var starts = List<Moment>(), busy_until: Moment? = none
-  for at, (start, end) in spans {
-    invariant (busy_until is none) == (at == 0)
-    invariant if busy_until is some(until) {
-      (every i in 0..at { spans[i].1 <= until }) and any i in 0..at { spans[i].1 == until }
-    }
-
-    invariant every time in starts {
-      starts_a_pass(history, time) and any i in 0..at { spans[i].0 == time }
-    }
-
-    invariant every i in 0..at {
-      if starts_a_pass(history, spans[i].0) { starts.has(spans[i].0) }
-    }
-
-    if busy_until is some(until) and start <= until {
-      busy_until = max(until, end)
+  var passes = List<Pass>()
+  for (start, end) in spans {
+    if edit passes.last() is some(latest) and start <= latest.end {
+      latest.end = max(latest.end, end)
     } else {
-      starts.push(start)
-      busy_until = end
+      passes.push(Pass { start, end })
     }
   }
 
-  proof only_one_list_of_starts(starts, history)
-  starts
+  passes
 }
 
 proof fn only_one_list_of_starts(starts: [Moment], history: [Contact]) {

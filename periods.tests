@@ -70,7 +70,18 @@ test "entries that overlap or touch are one pass" {
   expect period_of([0, 0, 1000, 1000, 2000, 2000]) is none
 
   covered = passes_at([200, 400, 600, 800]) + [pass("ground", "sat", 0, 1000)]
-  expect pass_starts(covered) == [at(0)]
+  expect merge_entries(covered) == [Pass { start: at(0), end: at(1000) }]
+}
+
+test "a pass ends with the last of its entries" {
+  expect merge_entries(passes_at([201, 100, 0, 250]))
+    == [Pass { start: at(0), end: at(200) }, Pass { start: at(201), end: at(350) }]
+}
+
+test "a pass's middle is rounded down, even before 1970" {
+  start = at(each(-5, 5))
+  (length, half) = each((1us, 0us), (2us, 1us), (3us, 1us))
+  expect Pass { start, end: start + length }.middle() == start + half
 }
 
 test "passes that are thousands of years apart don't overflow" {
