@@ -12,6 +12,7 @@ import ./hop
 import ./inference { clear_of, is_on_schedule, is_within_history, is_worst_case, next_passes }
 import ./periods { find_pattern, is_steady, logged_starts, same_entries_same_starts }
 import ./routing { Candidate, earliest_route, is_possible }
+import ./series { live_series }
 
 pub type Volume = contact.Volume
 
@@ -135,6 +136,11 @@ pub fn Network.declare_ground_station(edit self, node: Str) fails ContactError {
   @stations.add(node)
 }
 
+// Whether the pair has exactly one ground station, and so is predicted by daily series.
+fn Network.is_daily(self, pair: Pair) -> Bool {
+  @stations.has(pair.first) != @stations.has(pair.second)
+}
+
 pub spec fn Network.history_of(self, pair: Pair) -> [Contact] {
   @observed_contacts().filter(seen => seen.pair == pair)
 }
@@ -145,6 +151,8 @@ pub spec fn Network.has_pattern(self, pattern: Pattern, steadiness: Steadiness) 
 }
 
 // Returns the pairs whose passes repeat with a steady period, in the order they were first logged.
+// A pair with exactly one ground station has a pattern for each steady daily series that hasn't
+// lapsed, earliest latest pass first.
 pub fn Network.patterns(self, steadiness: Steadiness = Steadiness {}) -> List<Pattern> {
   claim terminates
   claim never panics
@@ -165,7 +173,11 @@ pub fn Network.patterns(self, steadiness: Steadiness = Steadiness {}) -> List<Pa
 
     history = @observed.of_pair(pair)
     proof same_entries_same_starts(history, @history_of(pair))
-    if find_pattern(history, steadiness) is some(pattern) { found.push(pattern) }
+    if @is_daily(pair) {
+      found.append(live_series(history, steadiness).map(one => one.pattern(pair)))
+    } else if find_pattern(history, steadiness) is some(pattern) {
+      found.push(pattern)
+    }
   }
 
   prove every pair: Pair {

@@ -1,0 +1,62 @@
+import ./helpers { at, pass, passes_at }
+
+const day = 86_400
+
+fn periods_of(history: [Contact]) -> List<Duration> {
+  live_series(history, Steadiness {}).map(series => series.run.period)
+}
+
+test "a forerunner is within an hour of the usual gap, to the microsecond" {
+  (gap, expected) = each(
+    (22h + 45m - 1us, false),
+    (22h + 45m, true),
+    (23h + 45m, true),
+    (24h + 45m, true),
+    (24h + 45m + 1us, false),
+  )
+
+  expect (find_forerunner([at(0), at(0) + gap], 1) == 0) == expected
+  expect find_forerunner([at(0), at(0) + gap], 0) is none
+}
+
+test "the nearer pass is the forerunner, and of two as near, the earlier" {
+  (shift, expected) = each((-1us, 1), (0us, 1), (1us, 2))
+  middles = [at(-700), at(-600), at(600), at(700), at(0) + 23h + 45m + shift]
+  expect find_forerunner(middles, 4) == expected
+}
+
+test "passes at the first moment aren't taken for each other's forerunners" {
+  first = at(-576_460_752_304)
+  expect are_forerunners([first, first + 1m, first + 23h]) == [true, false, false]
+}
+
+test "a series is judged on its middles, however its starts wander" {
+  halves = [50, 3050, 50, 3050]
+  history = List.filled_by(4, n => pass("ground", "sat", n * day - halves[n], n * day + halves[n]))
+  expect periods_of(history) == [24h]
+}
+
+test "two series may share earlier passes" {
+  history = passes_at([0, day, 2 * day, 3 * day - 300, 3 * day + 300])
+  expect periods_of(history) == [24h - 100s, 24h + 100s]
+}
+
+test "a series' period follows its latest 24 gaps, and its run counts every pass" {
+  starts = List.filled_by(40, n => n * day + max(n - 27, 0) * 60)
+  found = live_series(passes_at(starts), Steadiness {})
+  expect found.map(series => series.run) == [Run { passes: 40, period: 24h + 30s }]
+}
+
+test "one unlogged pass restarts a series" {
+  expect periods_of(passes_at([0, 1, 2, 3, 5, 6, 7].map(n => n * day))) == []
+  expect periods_of(passes_at([0, 1, 2, 3, 5, 6, 7, 8].map(n => n * day))) == [24h]
+}
+
+test "a series lapses once a logged pass ends after its first prediction would start" {
+  gap = each(day, day + 2700)
+  (overrun, lapses) = each((0us, false), (1us, true))
+  long = Contact("ground", "sat", at(4 * gap - 30_000), at(4 * gap) + overrun, 1000)
+  expect periods_of(passes_at([0, gap, 2 * gap, 3 * gap]) + [long]).is_empty() == lapses
+}
+
+test "an empty history has no series" { expect periods_of([]) == [] }
