@@ -9,7 +9,9 @@ import ./contact { are_apart, are_in_start_order }
 import ./contact_csv { read_contacts }
 import ./contact_table { ContactTable }
 import ./hop
-import ./inference { clear_of, is_on_schedule, is_within_history, is_worst_case, next_passes }
+import ./inference {
+  clear_of, is_on_schedule, is_within_history, is_worst_case, next_daily_passes, next_passes,
+}
 import ./periods { find_pattern, is_steady, logged_starts, same_entries_same_starts }
 import ./routing { Candidate, earliest_route, is_possible }
 import ./series { live_series }
@@ -198,8 +200,9 @@ pub spec fn Network.predicts(self, predicted: Contact, options: Inference) -> Bo
     and every promised in @confirmed_contacts() { not predicted.overlaps(promised) }
 }
 
-// Returns the next passes of every steady pair, in the order they start. A pass that would overlap
-// a confirmed contact of its pair is left out, since the operator knows better.
+// Returns the next passes of every pattern, in the order they start. A pass that would overlap a
+// confirmed contact of its pair is left out, since the operator knows better. So are two passes of
+// a pair that would overlap each other.
 pub restricted fn Network.inferred_contacts(
   self,
   options: Inference = Inference {},
@@ -253,6 +256,11 @@ fn Network.infer_pair(self, pair: Pair, options: Inference) -> List<Contact> {
 
   history = @observed.of_pair(pair)
   proof same_entries_same_starts(history, @history_of(pair))
+  if @is_daily(pair) {
+    live = live_series(history, options.steadiness)
+    return clear_of(next_daily_passes(history, live, options.days_ahead), @confirmed.of_pair(pair))
+  }
+
   pattern = find_pattern(history, options.steadiness) else return []
   prove @has_pattern(pattern, options.steadiness) and pattern.pair == pair
   prove every predicted: Contact {

@@ -1,11 +1,24 @@
 // Predicts a steady pair's next passes.
 
-import ./contact { Contact, are_apart, are_in_start_order }
+import ./contact { Contact, Pair, Volume, are_apart, are_in_start_order }
 import ./periods { Pattern, Steadiness }
+import ./series { Series }
 
 // A pair is predicted for passes_ahead periods after its last logged pass, and no further. Errors
-// add up with each period, and a pair that has fallen silent shouldn't be relied on forever.
-pub data Inference { steadiness: Steadiness = Steadiness {}, passes_ahead: Size = 48 }
+// add up with each period, and a pair that has fallen silent shouldn't be relied on forever. If a
+// pair has exactly one ground station, each of its series is predicted for days_ahead periods
+// instead.
+pub data Inference {
+  steadiness: Steadiness = Steadiness {},
+  passes_ahead: Size = 48,
+  days_ahead: Size = 3,
+}
+
+// What a pair's history allows a prediction: its volume, its duration and its earliest start.
+data Limits { pair: Pair, volume: Volume, duration: Duration, last_end: Moment }
+
+// A start that a series predicts. Two series may predict the same one.
+data Due { series: Series, start: Moment }
 
 // Whether a prediction comes after every logged pass of its pair, of which there's at least one,
 // and promises no more bytes and no more time than any of them.
@@ -34,21 +47,20 @@ pub spec fn is_on_schedule(start: Moment, pattern: Pattern, passes_ahead: Int) -
   }
 }
 
-// The history is all that was ever logged for the pattern's pair, and not just its steady run.
-pub fn next_passes(history: [Contact], pattern: Pattern, passes_ahead: Size) -> List<Contact> {
-  proved require pattern.period > 0s and every seen in history { seen.pair == pattern.pair }
-  claim every predicted in result { is_within_history(predicted, history) }
-  claim every predicted: Contact {
-    result.has(predicted)
-      == (is_on_schedule(predicted.start, pattern, passes_ahead)
-        and is_worst_case(predicted, history))
+fn limits_of(history: [Contact]) -> Limits? {
+  proved require every seen in history { seen.pair == history[0].pair }
+  claim (result is none) == history.is_empty()
+  claim if result is some(limits) {
+    every predicted: Contact {
+      is_worst_case(predicted, history)
+        == (predicted.pair == limits.pair
+          and predicted.volume == limits.volume
+          and predicted.end - predicted.start == limits.duration
+          and predicted.start >= limits.last_end)
+    }
   }
 
-  claim every j in 0..result.size {
-    every i in 0..j { result[j].start - result[i].start >= pattern.period }
-  }
-
-  first = history.first() else return []
+  first = try history.first()
   var volume = first.volume, duration = first.duration(), last_end = first.end
   for at, seen in history {
     invariant every earlier in history[..at] {
@@ -63,14 +75,24 @@ pub fn next_passes(history: [Contact], pattern: Pattern, passes_ahead: Size) -> 
     last_end = max(last_end, seen.end)
   }
 
-  prove every predicted: Contact {
-    is_worst_case(predicted, history)
-      == (predicted.pair == first.pair
-        and predicted.volume == volume
-        and predicted.end - predicted.start == duration
-        and predicted.start >= last_end)
+  Limits { pair: first.pair, volume, duration, last_end }
+}
+
+// The history is all that was ever logged for the pattern's pair, and not just its steady run.
+pub fn next_passes(history: [Contact], pattern: Pattern, passes_ahead: Size) -> List<Contact> {
+  proved require pattern.period > 0s and every seen in history { seen.pair == pattern.pair }
+  claim every predicted in result { is_within_history(predicted, history) }
+  claim every predicted: Contact {
+    result.has(predicted)
+      == (is_on_schedule(predicted.start, pattern, passes_ahead)
+        and is_worst_case(predicted, history))
   }
 
+  claim every j in 0..result.size {
+    every i in 0..j { result[j].start - result[i].start >= pattern.period }
+  }
+
+  Limits { pair, volume, duration, last_end } = limits_of(history) else return []
   var passes = List<Contact>(), start = pattern.last_start
   for done in 0..passes_ahead {
     invariant start.micros() == pattern.last_start.micros() + done * pattern.period.micros()
@@ -89,12 +111,43 @@ pub fn next_passes(history: [Contact], pattern: Pattern, passes_ahead: Size) -> 
     if end - start < duration { break }  // The pass would run past the last Moment that there is.
 
     // The last pass may have run on for longer than a period.
-    if start >= last_end {
-      passes.push(Contact { pair: first.pair, start, end, volume })
-    }
+    if start >= last_end { passes.push(Contact { pair, start, end, volume }) }
   }
 
   passes
+}
+
+// Returns the next passes of one pair's live series in time order, without any that overlap.
+pub fn next_daily_passes(history: [Contact], live: [Series], days_ahead: Size) -> List<Contact> {
+  Limits { pair, volume, duration, .. } = limits_of(history) else return []
+  var dues = List<Due>()
+  for series in live { dues.append(dues_of(series, duration, days_ahead)) }
+  dues.sort_by(due => due.start)
+
+  // All are equally long, so one that overlaps any other overlaps a neighbor.
+  var passes = List<Contact>()
+  for at, due in dues {
+    start = due.start
+    end = start + duration
+    if end - start < duration { break }  // The pass would run past the last Moment that there is.
+    if at > 0 and start - dues[at - 1].start < duration { continue }
+    if at + 1 < dues.size and dues[at + 1].start < end { continue }
+    passes.push(Contact { pair, start, end, volume })
+  }
+
+  passes
+}
+
+// Each pass is centred a whole number of periods after the series' latest middle.
+fn dues_of(series: Series, duration: Duration, days_ahead: Size) -> List<Due> {
+  var dues = List<Due>(), micros = series.latest.middle().micros() - duration.micros() / 2
+  for _ in 0..days_ahead {
+    micros += series.run.period.micros()
+    start = Moment.checked_from_micros(micros) else break
+    dues.push(Due { series, start })
+  }
+
+  dues
 }
 
 // Returns the passes that overlap no booked contact. All are of one pair, and the passes are in

@@ -1,5 +1,6 @@
 import ./helpers { at, pass, passes_at }
-import ./periods { find_pattern }
+import ./periods { Pass, Run, find_pattern }
+import ./series { live_series }
 
 fn next(history: [Contact], passes_ahead: Size) -> List<Contact> {
   pattern = find_pattern(history, Steadiness {}) else panic("a test's history isn't steady")
@@ -70,4 +71,52 @@ test "booked contacts may be in any order, and one may lie inside another" {
 
   passes = passes_at([0, 1000, 2000, 3000, 4000, 5000, 6000])
   expect clear_of(passes, booked) == passes_at([0, 4000, 5000, 6000])
+}
+
+const day = 86_400
+
+fn next_daily(history: [Contact], days_ahead: Size) -> List<Contact> {
+  next_daily_passes(history, live_series(history, Steadiness {}), days_ahead)
+}
+
+// Returns the four latest passes of a series whose next one is due to start at this time.
+fn series_due(start: Int, period: Int) -> List<Contact> {
+  passes_at([1, 2, 3, 4].map(n => start - n * period))
+}
+
+test "a daily pass starts half the shortest duration, rounded down, before its middle" {
+  brief = Contact("ground", "sat", at(-9 * day), at(-9 * day) + 3us, 7)
+  [next] = next_daily(series_due(0, day) + [brief], 1) else panic("there's one series")
+  expect next.start == at(50) - 1us and next.end == at(50) + 2us and next.volume == 7
+}
+
+test "two daily passes that overlap are both left out, but not two that touch" {
+  apart = each(-100, -99, 0, 99, 100)
+  history = series_due(0, day) + series_due(apart, day - 1200)
+  expected = if apart.abs() == 100 { passes_at([0, apart].sorted()) } else { [] }
+  expect next_daily(history, 1) == expected
+}
+
+test "a daily pass that's left out for one overlap still rules out another" {
+  live = [0, 90, 180].map(start => Series {
+    latest: Pass { start: at(start - day), end: at(start - day + 100) },
+    run: Run { passes: 4, period: 24h },
+  })
+
+  history = passes_at([-day])
+  expect next_daily_passes(history, [live[0], live[2]], 1) == passes_at([0, 180])
+  expect next_daily_passes(history, live, 1) == []
+}
+
+test "daily passes stop at the end of time, however many are asked for" {
+  (room, count) = each((100, 2), (99, 1), (-1, 1))
+  first = 576_460_752_303 - day - room
+  expect next_daily(series_due(first, day), 1 << 56) == passes_at([first, first + day][..count])
+}
+
+test "a daily pass that the end of time would cut short still rules out one that it overlaps" {
+  last = 576_460_752_303
+  (early, count) = each((149, 0), (150, 1))
+  history = series_due(last - 50, day) + series_due(last - early, day - 1200)
+  expect next_daily(history, 1) == passes_at([last - early][..count])
 }
