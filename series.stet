@@ -23,7 +23,8 @@ pub fn live_series(history: [Contact], steadiness: Steadiness) -> List<Series> {
   passes = merge_entries(history)
   last_end = passes[passes.size - 1].end
   middles = passes.map(pass => pass.middle())
-  continued = are_forerunners(middles)
+  forerunners = List.filled_by(middles.size, at => find_forerunner(middles, at))
+  continued = are_forerunners(forerunners)
 
   var live = List<Series>()
   for at, latest in passes {
@@ -32,7 +33,8 @@ pub fn live_series(history: [Contact], steadiness: Steadiness) -> List<Series> {
 
     // No period is longer than the longest gap, so only the last day's series have to be traced.
     if continued[at] or least_period > usual_gap + leeway { continue }
-    if find_run(trace_series(middles, at), steadiness) is some(run) and run.period >= least_period {
+    traced = trace_series(middles, forerunners, at)
+    if find_run(traced, steadiness) is some(run) and run.period >= least_period {
       live.push(Series { latest, run })
     }
   }
@@ -41,19 +43,19 @@ pub fn live_series(history: [Contact], steadiness: Steadiness) -> List<Series> {
 }
 
 // Returns, for each pass, whether it's some pass's forerunner.
-fn are_forerunners(middles: [Moment]) -> List<Bool> {
-  var marks = List.filled(middles.size, false)
-  for later in 0..middles.size {
-    if find_forerunner(middles, later) is some(earlier) { marks[earlier] = true }
+fn are_forerunners(forerunners: [Size?]) -> List<Bool> {
+  var marks = List.filled(forerunners.size, false)
+  for forerunner in forerunners {
+    if forerunner is some(earlier) { marks[earlier] = true }
   }
 
   marks
 }
 
 // Returns the middles of a pass and of its forerunners as far as they go, from first to last.
-fn trace_series(middles: [Moment], latest: Size) -> List<Moment> {
+fn trace_series(middles: [Moment], forerunners: [Size?], latest: Size) -> List<Moment> {
   var traced: List<Moment> = [middles[latest]], at = latest
-  while find_forerunner(middles, at) is some(earlier) {
+  while forerunners[at] is some(earlier) {
     traced.push(middles[earlier])
     at = earlier
   }

@@ -27,7 +27,8 @@ test "the nearer pass is the forerunner, and of two as near, the earlier" {
 
 test "passes at the first moment aren't taken for each other's forerunners" {
   first = at(-576_460_752_304)
-  expect are_forerunners([first, first + 1m, first + 23h]) == [true, false, false]
+  middles = [first, first + 1m, first + 23h]
+  expect List.filled_by(3, later => find_forerunner(middles, later)) == [none, none, 0]
 }
 
 test "a series is judged on its middles, however its starts wander" {
