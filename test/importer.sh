@@ -1,6 +1,6 @@
 #!/bin/sh
 # Adds the package to a new program, to show that an importer can ban inferred contacts, and still
-# use storing nodes.
+# declare storing nodes and ground stations.
 set -e
 
 package=$PWD
@@ -22,6 +22,7 @@ fn storing_relay() -> Network {
   network.confirm(Contact("a", "sat", now, now + 1m, 100))
   network.confirm(Contact("sat", "b", now + 1h, now + 61m, 100))
   network.declare_storing("sat")
+  network.declare_ground_station("a")
   network
 }
 
@@ -50,6 +51,7 @@ expect_allowed "$marked_route and $marked_list"
 printf '\nlimits src/main.stet\n  nobody may use other opt-outs\n' >> package.stet
 plain='Network().route(bundle) is none and Network().patterns().is_empty()'
 stored='storing_relay().route(bundle) is not none and storing_relay().storing_nodes().size == 1'
-expect_allowed "$plain and $stored"
+stations='storing_relay().ground_stations().size == 1'
+expect_allowed "$plain and $stored and $stations"
 expect_banned "$marked_route" route_with_inferred
 expect_banned "$marked_list" inferred_contacts

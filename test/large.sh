@@ -6,8 +6,9 @@ folder=$(mktemp -d)
 trap 'rm -rf "$folder"' EXIT
 stet build bench/large.stet -o "$folder/large"
 stet build bench/shapes.stet -o "$folder/shapes"
+stet build bench/stations.stet -o "$folder/stations"
 
-# Each run takes under a second of CPU time, and would take minutes if its work were quadratic.
+# Each run takes a second or two of CPU time at most, and would take minutes if its work were quadratic.
 ulimit -t 15
 for pairs in 1 400 50000; do
   for placement in before between on across after; do
@@ -16,3 +17,4 @@ for pairs in 1 400 50000; do
 done
 
 "$folder/large"
+"$folder/stations"
