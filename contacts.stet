@@ -12,7 +12,7 @@ import ./hop
 import ./inference {
   clear_of, is_on_schedule, is_within_history, is_worst_case, next_daily_passes, next_passes,
 }
-import ./periods { find_pattern, is_steady, logged_starts, same_entries_same_starts }
+import ./periods { find_pattern, is_steady, logged_starts, same_entries_same_passes }
 import ./routing { Candidate, earliest_route, is_possible }
 import ./series { live_series }
 
@@ -174,7 +174,7 @@ pub fn Network.patterns(self, steadiness: Steadiness = Steadiness {}) -> List<Pa
     }
 
     history = @observed.of_pair(pair)
-    proof same_entries_same_starts(history, @history_of(pair))
+    proof same_entries_same_passes(history, @history_of(pair))
     if @is_daily(pair) {
       found.append(live_series(history, steadiness).map(one => one.pattern(pair)))
     } else if find_pattern(history, steadiness) is some(pattern) {
@@ -255,7 +255,7 @@ fn Network.infer_pair(self, pair: Pair, options: Inference) -> List<Contact> {
   claim are_apart(result)
 
   history = @observed.of_pair(pair)
-  proof same_entries_same_starts(history, @history_of(pair))
+  proof same_entries_same_passes(history, @history_of(pair))
   if @is_daily(pair) {
     live = live_series(history, options.steadiness)
     return clear_of(next_daily_passes(history, live, options.days_ahead), @confirmed.of_pair(pair))

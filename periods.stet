@@ -33,7 +33,13 @@ spec fn starts_a_pass(history: [Contact], time: Moment) -> Bool {
     and not any seen in history { seen.start < time <= seen.end }
 }
 
-spec fn are_rising(times: [Moment]) -> Bool {
+// Whether a pass of the history's pair ends at this time, with no entry to carry it on.
+spec fn ends_a_pass(history: [Contact], time: Moment) -> Bool {
+  (any seen in history { seen.end == time })
+    and not any seen in history { seen.start <= time < seen.end }
+}
+
+pub spec fn are_rising(times: [Moment]) -> Bool {
   every j in 0..times.size {
     every i in 0..j { times[i] < times[j] }
   }
@@ -45,6 +51,14 @@ pub spec fn logged_starts(history: [Contact]) -> [Moment] {
   claim every time: Moment { result.has(time) == starts_a_pass(history, time) }
 
   history.map(seen => seen.start).filter(time => starts_a_pass(history, time)).sorted().deduped()
+}
+
+// When each of the history's passes ended, from first to last.
+pub spec fn logged_ends(history: [Contact]) -> [Moment] {
+  claim are_rising(result)
+  claim every time: Moment { result.has(time) == ends_a_pass(history, time) }
+
+  history.map(seen => seen.end).filter(time => ends_a_pass(history, time)).sorted().deduped()
 }
 
 // Whether there are at least `count` starts, and no gap between the last `count` of them is longer
@@ -63,15 +77,19 @@ pub spec fn is_steady(starts: [Moment], steadiness: Steadiness) -> Bool {
   ends_evenly(starts, steadiness.min_passes, steadiness.tolerance_percent)
 }
 
-// Whether this is the pattern of the longest even run that the starts end with, and that run is
-// long enough.
-pub spec fn Pattern.describes(self, starts: [Moment], steadiness: Steadiness) -> Bool {
+// Whether this is the longest even run that the times end with, and it's long enough.
+pub spec fn Run.describes(self, times: [Moment], steadiness: Steadiness) -> Bool {
   gaps = min(@passes - 1, 24)
-  steadiness.min_passes <= @passes <= starts.size
-    and ends_evenly(starts, @passes, steadiness.tolerance_percent)
-    and not ends_evenly(starts, @passes + 1, steadiness.tolerance_percent)
+  steadiness.min_passes <= @passes <= times.size
+    and ends_evenly(times, @passes, steadiness.tolerance_percent)
+    and not ends_evenly(times, @passes + 1, steadiness.tolerance_percent)
+    and @period == (times[times.size - 1] - times[times.size - 1 - gaps]) / gaps
+}
+
+// Whether this is the pattern of the steady run that the starts end with.
+pub spec fn Pattern.describes(self, starts: [Moment], steadiness: Steadiness) -> Bool {
+  Run { passes: @passes, period: @period }.describes(starts, steadiness)
     and @last_start == starts[starts.size - 1]
-    and @period == (@last_start - starts[starts.size - 1 - gaps]) / gaps
 }
 
 // The history is one pair's contacts, in any order. Only the run that reaches the latest pass
@@ -86,10 +104,9 @@ pub fn find_pattern(history: [Contact], steadiness: Steadiness) -> Pattern? {
     if other.describes(logged_starts(history), steadiness) {
       result is some(pattern)
         and pattern.period == other.period
+        and pattern.passes == other.passes
         and pattern.last_start == other.last_start
     }
-  } by {
-    only_one_run(other, logged_starts(history), steadiness)
   }
 
   // A pass that's as short as the shortest one logged is over before the next is due.
@@ -107,6 +124,13 @@ pub fn find_pattern(history: [Contact], steadiness: Steadiness) -> Pattern? {
 // Returns the steady run that the times end with, or none if it's too short.
 pub fn find_run(times: [Moment], steadiness: Steadiness) -> Run? {
   proved require are_rising(times)
+  claim (result is not none) == is_steady(times, steadiness)
+  claim if result is some(run) { run.describes(times, steadiness) }
+  claim every other: Run {
+    if other.describes(times, steadiness) { result == other }
+  } by {
+    only_one_run(other, times, steadiness)
+  }
 
   run = latest_steady_run(times, steadiness.tolerance_percent)
   if run.size < steadiness.min_passes { return none }
@@ -115,11 +139,11 @@ pub fn find_run(times: [Moment], steadiness: Steadiness) -> Run? {
   Run { passes: run.size, period: (run[run.size - 1] - run[run.size - 1 - gaps]) / gaps }
 }
 
-// A pattern's run is the longest even one, so no other pattern fits the same starts.
-proof fn only_one_run(pattern: Pattern, starts: [Moment], steadiness: Steadiness) {
-  require pattern.describes(starts, steadiness)
+// A steady run is the longest even one, so no other fits the same times.
+proof fn only_one_run(run: Run, times: [Moment], steadiness: Steadiness) {
+  require run.describes(times, steadiness)
   claim every count: Int {
-    ends_evenly(starts, count, steadiness.tolerance_percent) == (count <= pattern.passes)
+    ends_evenly(times, count, steadiness.tolerance_percent) == (count <= run.passes)
   }
 }
 
@@ -146,10 +170,37 @@ proof fn mean_gap_is_longer_than_a_pass(history: [Contact], first: Int, last: In
 // it.
 pub fn merge_entries(history: [Contact]) -> List<Pass> {
   claim result.map(pass => pass.start) == logged_starts(history)
+  claim result.map(pass => pass.end) == logged_ends(history)
+  claim are_separate(result)
+  claim every seen in history { result.last() is some(latest) and seen.end <= latest.end }
 
   spans = history.map(seen => (seen.start, seen.end)).sorted()
   var passes = List<Pass>()
-  for (start, end) in spans {
+  for at, (start, end) in spans {
+    invariant passes.is_empty() == (at == 0)
+    invariant are_separate(passes)
+    invariant if passes.last() is some(latest) {
+      (every i in 0..at { spans[i].1 <= latest.end })
+        and any i in 0..at { spans[i].1 == latest.end }
+    }
+
+    invariant every pass in passes {
+      starts_a_pass(history, pass.start) and any i in 0..at { spans[i].0 == pass.start }
+    }
+
+    invariant every i in 0..passes.size - 1 { ends_a_pass(history, passes[i].end) }
+    invariant every i in 0..at {
+      if starts_a_pass(history, spans[i].0) {
+        any pass in passes { pass.start == spans[i].0 }
+      }
+    }
+
+    invariant every i in 0..at {
+      if ends_a_pass(history, spans[i].1) {
+        any pass in passes { pass.end == spans[i].1 }
+      }
+    }
+
     if edit passes.last() is some(latest) and start <= latest.end {
       latest.end = max(latest.end, end)
     } else {
@@ -157,7 +208,15 @@ pub fn merge_entries(history: [Contact]) -> List<Pass> {
     }
   }
 
+  proof only_one_list_of_starts(passes.map(pass => pass.start), history)
+  proof only_one_list_of_ends(passes.map(pass => pass.end), history)
   passes
+}
+
+spec fn are_separate(passes: [Pass]) -> Bool {
+  every j in 0..passes.size {
+    every i in 0..j { passes[i].end < passes[j].start }
+  }
 }
 
 proof fn only_one_list_of_starts(starts: [Moment], history: [Contact]) {
@@ -168,13 +227,22 @@ proof fn only_one_list_of_starts(starts: [Moment], history: [Contact]) {
   same_members_sorted(starts, logged_starts(history), (a, b) => a < b)
 }
 
+proof fn only_one_list_of_ends(ends: [Moment], history: [Contact]) {
+  require are_rising(ends)
+  require every time: Moment { ends.has(time) == ends_a_pass(history, time) }
+  claim ends == logged_ends(history)
+
+  same_members_sorted(ends, logged_ends(history), (a, b) => a < b)
+}
+
 // The order of a history doesn't matter, and nor do repeats.
-pub proof fn same_entries_same_starts(one: [Contact], other: [Contact]) {
+pub proof fn same_entries_same_passes(one: [Contact], other: [Contact]) {
   require every seen in one { other.has(seen) }
   require every seen in other { one.has(seen) }
-  claim logged_starts(one) == logged_starts(other)
+  claim logged_starts(one) == logged_starts(other) and logged_ends(one) == logged_ends(other)
 
   only_one_list_of_starts(logged_starts(one), other)
+  only_one_list_of_ends(logged_ends(one), other)
 }
 
 fn latest_steady_run(starts: [Moment], tolerance_percent: Percent) -> [Moment] {
