@@ -140,7 +140,7 @@ pub fn next_daily_passes(history: [Contact], live: [Series], days_ahead: Size) -
 
 // Each pass is centred a whole number of periods after the series' latest middle.
 fn dues_of(series: Series, duration: Duration, days_ahead: Size) -> List<Due> {
-  var dues = List<Due>(), micros = series.latest.middle().micros() - duration.micros() / 2
+  var dues = List<Due>(), micros = series.last_middle.micros() - duration.micros() / 2
   for _ in 0..days_ahead {
     micros += series.run.period.micros()
     start = Moment.checked_from_micros(micros) else break

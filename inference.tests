@@ -1,5 +1,5 @@
 import ./helpers { at, pass, passes_at }
-import ./periods { Pass, Run, find_pattern }
+import ./periods { Run, find_pattern }
 import ./series { live_series }
 
 fn next(history: [Contact], passes_ahead: Size) -> List<Contact> {
@@ -99,7 +99,8 @@ test "two daily passes that overlap are both left out, but not two that touch" {
 
 test "a daily pass that's left out for one overlap still rules out another" {
   live = [0, 90, 180].map(start => Series {
-    latest: Pass { start: at(start - day), end: at(start - day + 100) },
+    last_start: at(start - day),
+    last_middle: at(start - day + 50),
     run: Run { passes: 4, period: 24h },
   })
 
