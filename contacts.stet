@@ -10,11 +10,12 @@ import ./contact_csv { read_contacts }
 import ./contact_table { ContactTable }
 import ./hop
 import ./inference {
-  clear_of, is_on_schedule, is_within_history, is_worst_case, next_daily_passes, next_passes,
+  clear_of, is_on_daily_schedule, same_entries_same_schedule, is_on_schedule, is_within_history,
+  is_worst_case, next_daily_passes, next_passes,
 }
 import ./periods { find_pattern, is_steady, logged_starts, same_entries_same_passes }
 import ./routing { Candidate, earliest_route, is_possible }
-import ./series { live_series }
+import ./series { Series, live_series, same_entries_same_series }
 
 pub type Volume = contact.Volume
 
@@ -138,8 +139,14 @@ pub fn Network.declare_ground_station(edit self, node: Str) fails ContactError {
   @stations.add(node)
 }
 
+pub spec fn Network.has_one_station(self, pair: Pair) -> Bool {
+  @ground_stations().has(pair.first) != @ground_stations().has(pair.second)
+}
+
 // Whether the pair has exactly one ground station, and so is predicted by daily series.
 fn Network.is_daily(self, pair: Pair) -> Bool {
+  claim result == @has_one_station(pair)
+
   @stations.has(pair.first) != @stations.has(pair.second)
 }
 
@@ -147,9 +154,20 @@ pub spec fn Network.history_of(self, pair: Pair) -> [Contact] {
   @observed_contacts().filter(seen => seen.pair == pair)
 }
 
-// Whether the log shows that the pattern's pair is steady, with just this period.
+// Whether the log shows that the pattern's pair is steady, with just this period. If the pair has
+// exactly one ground station, it's one of its series that has to be steady, and not have lapsed.
 pub spec fn Network.has_pattern(self, pattern: Pattern, steadiness: Steadiness) -> Bool {
-  pattern.describes(logged_starts(@history_of(pattern.pair)), steadiness)
+  history = @history_of(pattern.pair)
+  if @has_one_station(pattern.pair) {
+    any series: Series {
+      series.is_live(history, steadiness)
+        and pattern.period == series.run.period
+        and pattern.passes == series.run.passes
+        and pattern.last_start == series.last_start
+    }
+  } else {
+    pattern.describes(logged_starts(history), steadiness)
+  }
 }
 
 // Returns the pairs whose passes repeat with a steady period, in the order they were first logged.
@@ -158,44 +176,80 @@ pub spec fn Network.has_pattern(self, pattern: Pattern, steadiness: Steadiness) 
 pub fn Network.patterns(self, steadiness: Steadiness = Steadiness {}) -> List<Pattern> {
   claim terminates
   claim never panics
-  claim every pattern in result { @has_pattern(pattern, steadiness) }
+  claim every pattern: Pattern { result.has(pattern) == @has_pattern(pattern, steadiness) }
   claim every pair: Pair {
-    is_steady(logged_starts(@history_of(pair)), steadiness)
-      == any pattern in result { pattern.pair == pair }
+    if not @has_one_station(pair) {
+      is_steady(logged_starts(@history_of(pair)), steadiness)
+        == any pattern in result { pattern.pair == pair }
+    }
   }
 
   var found = List<Pattern>()
   pairs = @observed.all_pairs()
   for at, pair in pairs {
+    invariant every pattern: Pattern {
+      found.has(pattern) == (pairs[..at].has(pattern.pair) and @has_pattern(pattern, steadiness))
+    }
+
     invariant every done in pairs[..at] {
-      if is_steady(logged_starts(@history_of(done)), steadiness) {
+      if not @has_one_station(done) and is_steady(logged_starts(@history_of(done)), steadiness) {
         any pattern in found { pattern.pair == done }
       }
     }
 
-    history = @observed.of_pair(pair)
-    proof same_entries_same_passes(history, @history_of(pair))
-    if @is_daily(pair) {
-      found.append(live_series(history, steadiness).map(one => one.pattern(pair)))
-    } else if find_pattern(history, steadiness) is some(pattern) {
-      found.push(pattern)
-    }
+    found.append(@patterns_of(pair, steadiness))
   }
 
   prove every pair: Pair {
-    if is_steady(logged_starts(@history_of(pair)), steadiness) { pairs.has(pair) }
+    if logged_starts(@history_of(pair)).size > 0 { pairs.has(pair) }
   }
 
   found
 }
 
-// Whether this is one of a steady pair's next passes, with nothing confirmed in its place.
+fn Network.patterns_of(self, pair: Pair, steadiness: Steadiness) -> List<Pattern> {
+  claim every pattern: Pattern {
+    result.has(pattern) == (pattern.pair == pair and @has_pattern(pattern, steadiness))
+  }
+
+  claim if not @has_one_station(pair) {
+    (result.size > 0) == is_steady(logged_starts(@history_of(pair)), steadiness)
+  }
+
+  history = @observed.of_pair(pair)
+  proof same_entries_same_passes(history, @history_of(pair))
+  proof same_entries_same_series(history, @history_of(pair), steadiness)
+  if @is_daily(pair) {
+    live = live_series(history, steadiness)
+    prove every one: Series { live.has(one) == one.is_live(@history_of(pair), steadiness) }
+    patterns = live.map(one => one.pattern(pair))
+    prove every pattern in patterns { pattern.pair == pair and @has_pattern(pattern, steadiness) }
+    prove every pattern: Pattern {
+      if pattern.pair == pair and @has_pattern(pattern, steadiness) { patterns.has(pattern) }
+    }
+
+    return patterns
+  }
+
+  if find_pattern(history, steadiness) is some(pattern) { [pattern] } else { [] }
+}
+
+// Whether a pass of this pair is due to start at this time.
+pub spec fn Network.is_due(self, pair: Pair, start: Moment, options: Inference) -> Bool {
+  if @has_one_station(pair) {
+    is_on_daily_schedule(start, @history_of(pair), options)
+  } else {
+    any pattern: Pattern {
+      pattern.pair == pair
+        and @has_pattern(pattern, options.steadiness)
+        and is_on_schedule(start, pattern, options.passes_ahead)
+    }
+  }
+}
+
+// Whether this is one of a pair's next passes, with nothing confirmed in its place.
 pub spec fn Network.predicts(self, predicted: Contact, options: Inference) -> Bool {
-  (any pattern: Pattern {
-    pattern.pair == predicted.pair
-      and @has_pattern(pattern, options.steadiness)
-      and is_on_schedule(predicted.start, pattern, options.passes_ahead)
-  })
+  @is_due(predicted.pair, predicted.start, options)
     and is_worst_case(predicted, @history_of(predicted.pair))
     and every promised in @confirmed_contacts() { not predicted.overlaps(promised) }
 }
@@ -256,17 +310,17 @@ fn Network.infer_pair(self, pair: Pair, options: Inference) -> List<Contact> {
 
   history = @observed.of_pair(pair)
   proof same_entries_same_passes(history, @history_of(pair))
-  if @is_daily(pair) {
-    live = live_series(history, options.steadiness)
-    return clear_of(next_daily_passes(history, live, options.days_ahead), @confirmed.of_pair(pair))
-  }
-
-  pattern = find_pattern(history, options.steadiness) else return []
-  prove @has_pattern(pattern, options.steadiness) and pattern.pair == pair
   prove every predicted: Contact {
     is_worst_case(predicted, history) == is_worst_case(predicted, @history_of(pair))
   }
 
+  if @is_daily(pair) {
+    proof same_entries_same_schedule(history, @history_of(pair), options)
+    return clear_of(next_daily_passes(history, options), @confirmed.of_pair(pair))
+  }
+
+  pattern = find_pattern(history, options.steadiness) else return []
+  prove @has_pattern(pattern, options.steadiness) and pattern.pair == pair
   passes = next_passes(history, pattern, options.passes_ahead)
   clear_of(passes, @confirmed.of_pair(pair))
 }

@@ -2,7 +2,7 @@
 
 import ./contact { Contact, Pair, Volume, are_apart, are_in_start_order }
 import ./periods { Pattern, Steadiness }
-import ./series { Series }
+import ./series { Series, live_series, same_entries_same_series, shortest_duration }
 
 // A pair is predicted for passes_ahead periods after its last logged pass, and no further. Errors
 // add up with each period, and a pair that has fallen silent shouldn't be relied on forever. If a
@@ -47,16 +47,59 @@ pub spec fn is_on_schedule(start: Moment, pattern: Pattern, passes_ahead: Int) -
   }
 }
 
+// Whether a start is that of a pass centred from 1 to days_ahead periods after its series' latest
+// middle.
+spec fn Due.is_centred(self, duration: Duration, days_ahead: Int) -> Bool {
+  any periods in 1..days_ahead + 1 { @start.micros() == @series.start_after(periods, duration) }
+}
+
+// Whether a steady series that hasn't lapsed predicts this start.
+spec fn Due.is_predicted(self, history: [Contact], options: Inference) -> Bool {
+  @series.is_live(history, options.steadiness)
+    and @is_centred(shortest_duration(history), options.days_ahead)
+}
+
+spec fn Due.is_clear_of(self, other: Due, duration: Duration) -> Bool {
+  other == self or @start - other.start >= duration or other.start - @start >= duration
+}
+
+// Whether one of the history's series predicts a pass at this time, and no other prediction would
+// overlap it.
+pub spec fn is_on_daily_schedule(start: Moment, history: [Contact], options: Inference) -> Bool {
+  any due: Due {
+    due.start == start and due.is_predicted(history, options) and every other: Due {
+      if other.is_predicted(history, options) { due.is_clear_of(other, shortest_duration(history)) }
+    }
+  }
+}
+
+// The order of a history doesn't matter, and nor do repeats.
+pub proof fn same_entries_same_schedule(one: [Contact], other: [Contact], options: Inference) {
+  require every seen in one { other.has(seen) }
+  require every seen in other { one.has(seen) }
+  claim every start: Moment {
+    is_on_daily_schedule(start, one, options) == is_on_daily_schedule(start, other, options)
+  }
+
+  same_entries_same_series(one, other, options.steadiness)
+  prove every due: Due {
+    due.is_predicted(one, options) == due.is_predicted(other, options)
+  }
+}
+
 fn limits_of(history: [Contact]) -> Limits? {
   proved require every seen in history { seen.pair == history[0].pair }
   claim (result is none) == history.is_empty()
   claim if result is some(limits) {
+    limits.duration == shortest_duration(history)
+      and limits.duration > 0s
+      and any seen in history { seen.end == limits.last_end }
+  }
+
+  claim if result is some(limits) {
     every predicted: Contact {
       is_worst_case(predicted, history)
-        == (predicted.pair == limits.pair
-          and predicted.volume == limits.volume
-          and predicted.end - predicted.start == limits.duration
-          and predicted.start >= limits.last_end)
+        == (limits.fits(predicted) and predicted.start >= limits.last_end)
     }
   }
 
@@ -118,36 +161,129 @@ pub fn next_passes(history: [Contact], pattern: Pattern, passes_ahead: Size) -> 
 }
 
 // Returns the next passes of one pair's live series in time order, without any that overlap.
-pub fn next_daily_passes(history: [Contact], live: [Series], days_ahead: Size) -> List<Contact> {
-  Limits { pair, volume, duration, .. } = limits_of(history) else return []
-  var dues = List<Due>()
-  for series in live { dues.append(dues_of(series, duration, days_ahead)) }
-  dues.sort_by(due => due.start)
-
-  // All are equally long, so one that overlaps any other overlaps a neighbor.
-  var passes = List<Contact>()
-  for at, due in dues {
-    start = due.start
-    end = start + duration
-    if end - start < duration { break }  // The pass would run past the last Moment that there is.
-    if at > 0 and start - dues[at - 1].start < duration { continue }
-    if at + 1 < dues.size and dues[at + 1].start < end { continue }
-    passes.push(Contact { pair, start, end, volume })
+pub fn next_daily_passes(history: [Contact], options: Inference) -> List<Contact> {
+  proved require every seen in history { seen.pair == history[0].pair }
+  claim every predicted: Contact {
+    result.has(predicted)
+      == (is_on_daily_schedule(predicted.start, history, options)
+        and is_worst_case(predicted, history))
   }
 
-  passes
+  claim are_in_start_order(result) and are_apart(result)
+
+  limits = limits_of(history) else return []
+  live = live_series(history, options.steadiness)
+  var dues = List<Due>()
+  for at, series in live {
+    invariant every due: Due {
+      dues.has(due)
+        == (live[..at].has(due.series) and due.is_centred(limits.duration, options.days_ahead))
+    }
+
+    invariant are_distinct(dues)
+
+    dues.append(dues_of(series, limits.duration, options.days_ahead))
+  }
+
+  dues.sort_by(due => due.start)
+  prove every due: Due { dues.has(due) == due.is_predicted(history, options) }
+  prove every due in dues { due.start >= limits.last_end } by {
+    prove due.start.micros() >= due.series.start_after(1, limits.duration)
+  }
+
+  lone_passes(dues, limits)
+}
+
+spec fn are_distinct(dues: [Due]) -> Bool {
+  every j in 0..dues.size {
+    every i in 0..j { dues[i] != dues[j] }
+  }
 }
 
 // Each pass is centred a whole number of periods after the series' latest middle.
 fn dues_of(series: Series, duration: Duration, days_ahead: Size) -> List<Due> {
+  proved require series.run.period > 0s and series.start_after(1, duration) >= -(1 << 59)
+  claim every due: Due {
+    result.has(due) == (due.series == series and due.is_centred(duration, days_ahead))
+  }
+
+  claim are_distinct(result)
+
   var dues = List<Due>(), micros = series.last_middle.micros() - duration.micros() / 2
-  for _ in 0..days_ahead {
+  for done in 0..days_ahead {
+    invariant micros == series.start_after(done, duration) and -(1 << 61) <= micros <= 1 << 61
+    invariant every due in dues {
+      due.series == series and due.is_centred(duration, done) and due.start.micros() <= micros
+    }
+
+    invariant every due: Due {
+      if due.series == series and due.is_centred(duration, done) { dues.has(due) }
+    }
+
     micros += series.run.period.micros()
     start = Moment.checked_from_micros(micros) else break
     dues.push(Due { series, start })
   }
 
   dues
+}
+
+// Returns the passes that would overlap no other. They're in time order and equally long, so one
+// that overlaps any other overlaps a neighbor.
+fn lone_passes(dues: [Due], limits: Limits) -> List<Contact> {
+  proved require limits.duration > 0s and are_distinct(dues)
+  proved require every j in 0..dues.size {
+    every i in 0..j { dues[i].start <= dues[j].start }
+  }
+
+  claim every pass: Contact {
+    result.has(pass)
+      == (limits.fits(pass) and any due in dues {
+        due.start == pass.start and is_alone(due, dues, limits.duration)
+      })
+  }
+
+  claim are_in_start_order(result) and are_apart(result)
+
+  Limits { pair, volume, duration, .. } = limits
+  var passes = List<Contact>()
+  for at, due in dues {
+    invariant every pass in passes {
+      limits.fits(pass) and any i in 0..at {
+        dues[i].start == pass.start and is_alone(dues[i], dues, duration)
+      }
+    }
+
+    invariant every pass: Contact {
+      every i in 0..at {
+        if limits.fits(pass) and dues[i].start == pass.start and is_alone(dues[i], dues, duration) {
+          passes.has(pass)
+        }
+      }
+    }
+
+    invariant every j in 0..passes.size {
+      every i in 0..j { passes[i].end <= passes[j].start }
+    }
+
+    start = due.start
+    end = start + duration
+    if end - start < duration { break }  // The pass would run past the last Moment that there is.
+    if at > 0 and start - dues[at - 1].start < duration { continue }
+    if at + 1 < dues.size and dues[at + 1].start < end { continue }
+    prove is_alone(due, dues, duration)
+    passes.push(Contact { pair, start, end, volume })
+  }
+
+  passes
+}
+
+spec fn Limits.fits(self, pass: Contact) -> Bool {
+  pass.pair == @pair and pass.volume == @volume and pass.end - pass.start == @duration
+}
+
+spec fn is_alone(due: Due, dues: [Due], duration: Duration) -> Bool {
+  every other in dues { due.is_clear_of(other, duration) }
 }
 
 // Returns the passes that overlap no booked contact. All are of one pair, and the passes are in

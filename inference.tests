@@ -1,6 +1,5 @@
 import ./helpers { at, pass, passes_at }
 import ./periods { Run, find_pattern }
-import ./series { live_series }
 
 fn next(history: [Contact], passes_ahead: Size) -> List<Contact> {
   pattern = find_pattern(history, Steadiness {}) else panic("a test's history isn't steady")
@@ -76,7 +75,7 @@ test "booked contacts may be in any order, and one may lie inside another" {
 const day = 86_400
 
 fn next_daily(history: [Contact], days_ahead: Size) -> List<Contact> {
-  next_daily_passes(history, live_series(history, Steadiness {}), days_ahead)
+  next_daily_passes(history, Inference { days_ahead })
 }
 
 // Returns the four latest passes of a series whose next one is due to start at this time.
@@ -98,15 +97,16 @@ test "two daily passes that overlap are both left out, but not two that touch" {
 }
 
 test "a daily pass that's left out for one overlap still rules out another" {
-  live = [0, 90, 180].map(start => Series {
-    last_start: at(start - day),
-    last_middle: at(start - day + 50),
+  series = Series {
+    last_start: at(-day),
+    last_middle: at(50 - day),
     run: Run { passes: 4, period: 24h },
-  })
+  }
 
-  history = passes_at([-day])
-  expect next_daily_passes(history, [live[0], live[2]], 1) == passes_at([0, 180])
-  expect next_daily_passes(history, live, 1) == []
+  dues = [0, 90, 180].map(start => Due { series, start: at(start) })
+  limits = limits_of(passes_at([-day])) else panic("the history isn't empty")
+  expect lone_passes([dues[0], dues[2]], limits) == passes_at([0, 180])
+  expect lone_passes(dues, limits) == []
 }
 
 test "daily passes stop at the end of time, however many are asked for" {
