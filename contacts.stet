@@ -135,6 +135,24 @@ pub fn Network.declare_ground_station(edit self, node: Str) fails ContactError {
   claim @confirmed_contacts() == (old self).confirmed_contacts()
   claim @storing_nodes() == (old self).storing_nodes()
 
+  // It changes no route over confirmed contacts, and no pattern or prediction of another pair.
+  claim every bundle: Bundle { @route(bundle) == (old self).route(bundle) }
+  claim every steadiness: Steadiness {
+    every pattern: Pattern {
+      if pattern.pair.first != node and pattern.pair.second != node {
+        @has_pattern(pattern, steadiness) == (old self).has_pattern(pattern, steadiness)
+      }
+    }
+  }
+
+  claim every options: Inference {
+    every predicted: Contact {
+      if predicted.pair.first != node and predicted.pair.second != node {
+        @predicts(predicted, options) == (old self).predicts(predicted, options)
+      }
+    }
+  }
+
   if node.is_empty() { fail :unnamed_node }
   @stations.add(node)
 }

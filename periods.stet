@@ -117,7 +117,11 @@ pub fn find_pattern(history: [Contact], steadiness: Steadiness) -> Pattern? {
   pair = (try history.first()).pair
   starts = merge_entries(history).map(pass => pass.start)
   Run { passes, period } = try find_run(starts, steadiness)
-  proof mean_gap_is_longer_than_a_pass(history, starts.size - min(passes, 25), starts.size - 1)
+  proof mean_gap_is_longer_than_a_pass(
+    history,
+    starts.size - 1 - min(passes - 1, recent_gaps),
+    starts.size - 1,
+  )
   Pattern { pair, period, passes, last_start: starts[starts.size - 1] }
 }
 
