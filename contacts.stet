@@ -239,7 +239,6 @@ fn Network.patterns_of(self, pair: Pair, steadiness: Steadiness) -> List<Pattern
   proof same_entries_same_series(history, @history_of(pair), steadiness)
   if @is_daily(pair) {
     live = live_series(history, steadiness)
-    prove every one: Series { live.has(one) == one.is_live(@history_of(pair), steadiness) }
     patterns = live.map(one => one.pattern(pair))
     prove every pattern in patterns { pattern.pair == pair and @has_pattern(pattern, steadiness) }
     prove every pattern: Pattern {

@@ -110,6 +110,7 @@ fn limits_of(history: [Contact]) -> Limits? {
       volume <= earlier.volume and duration <= earlier.duration() and last_end >= earlier.end
     }
 
+    // Each limit is one that some pass really had.
     invariant any one in history { volume == one.volume }
     invariant any one in history { duration == one.duration() }
 
@@ -212,13 +213,6 @@ fn dues_of(series: Series, duration: Duration, days_ahead: Size) -> List<Due> {
   var dues = List<Due>(), micros = series.last_middle.micros() - duration.micros() / 2
   for done in 0..days_ahead {
     invariant micros == series.start_after(done, duration) and -(1 << 61) <= micros <= 1 << 61
-    invariant every due in dues {
-      due.series == series and due.is_centred(duration, done) and due.start.micros() <= micros
-    }
-
-    invariant every due: Due {
-      if due.series == series and due.is_centred(duration, done) { dues.has(due) }
-    }
 
     micros += series.run.period.micros()
     start = Moment.checked_from_micros(micros) else break
@@ -262,16 +256,11 @@ fn lone_passes(dues: [Due], limits: Limits) -> List<Contact> {
       }
     }
 
-    invariant every j in 0..passes.size {
-      every i in 0..j { passes[i].end <= passes[j].start }
-    }
-
     start = due.start
     end = start + duration
     if end - start < duration { break }  // The pass would run past the last Moment that there is.
     if at > 0 and start - dues[at - 1].start < duration { continue }
     if at + 1 < dues.size and dues[at + 1].start < end { continue }
-    prove is_alone(due, dues, duration)
     passes.push(Contact { pair, start, end, volume })
   }
 

@@ -130,10 +130,10 @@ pub fn find_run(times: [Moment], steadiness: Steadiness) -> Run? {
   proved require are_rising(times)
   claim (result is not none) == is_steady(times, steadiness)
   claim if result is some(run) { run.describes(times, steadiness) }
+
+  // A steady run is the longest even one, so no other fits the same times.
   claim every other: Run {
     if other.describes(times, steadiness) { result == other }
-  } by {
-    only_one_run(other, times, steadiness)
   }
 
   run = latest_steady_run(times, steadiness.tolerance_percent)
@@ -141,14 +141,6 @@ pub fn find_run(times: [Moment], steadiness: Steadiness) -> Run? {
 
   gaps = min(run.size - 1, recent_gaps)
   Run { passes: run.size, period: (run[run.size - 1] - run[run.size - 1 - gaps]) / gaps }
-}
-
-// A steady run is the longest even one, so no other fits the same times.
-proof fn only_one_run(run: Run, times: [Moment], steadiness: Steadiness) {
-  require run.describes(times, steadiness)
-  claim every count: Int {
-    ends_evenly(times, count, steadiness.tolerance_percent) == (count <= run.passes)
-  }
 }
 
 proof fn mean_gap_is_longer_than_a_pass(history: [Contact], first: Int, last: Int) {

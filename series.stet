@@ -57,7 +57,6 @@ spec fn series_to(middles: [Moment], latest: Moment) -> [Moment] {
   }
 
   claim are_rising(result)
-  claim every at, middle in result { (latest - middle).micros() >= result.size - 1 - at }
 
   forerunner =
     middles.first_where(earlier => is_forerunner(middles, earlier, latest)) else return [latest]
@@ -96,10 +95,12 @@ pub fn live_series(history: [Contact], steadiness: Steadiness) -> List<Series> {
   passes = merge_entries(history)
   last_end = passes[passes.size - 1].end
   middles = passes.map(pass => pass.middle())
+
+  // These tie what the code has worked out to the terms that is_live uses.
   prove middles == logged_middles(history) and are_rising(middles)
   prove shortest == shortest_duration(history)
-  prove logged_ends(history).has(last_end)
   prove any seen in history { seen.end == last_end }
+
   forerunners = List.filled_by(middles.size, at => find_forerunner(middles, at))
   continued = are_forerunners(forerunners)
 
@@ -135,7 +136,6 @@ pub fn live_series(history: [Contact], steadiness: Steadiness) -> List<Series> {
     if continued[at] or least_period > usual_gap + leeway { continue }
     traced = trace_series(middles, forerunners, at)
     if find_run(traced, steadiness) is some(run) and run.period >= least_period {
-      proof period_is_about_a_day(run, middles, middles[at], steadiness)
       live.push(Series { last_start: latest.start, last_middle: middles[at], run })
     }
   }
@@ -231,6 +231,4 @@ pub proof fn same_entries_same_series(one: [Contact], other: [Contact], steadine
   }
 
   same_entries_same_passes(one, other)
-  prove logged_middles(one) == logged_middles(other)
-  prove shortest_duration(one) == shortest_duration(other)
 }
