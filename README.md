@@ -48,7 +48,7 @@ With `route_with_inferred` in place of `route`, the bundle takes a predicted pas
 | `declare_storing(name)` | Declares that a node stores bundles. It fails if the name is empty. |
 | `declare_ground_station(name)` | Declares that a node is a ground station. It fails if the name is empty. |
 | `observed_contacts()`, `confirmed_contacts()`, `storing_nodes()`, `ground_stations()` | Lists what was added. |
-| `patterns(steadiness)` | Lists the steady pairs and their periods. |
+| `patterns(steadiness)` | Lists the steady pairs and their periods. A pair with one ground station has a pattern for each daily series. |
 | `route(bundle)` | Returns the route over confirmed contacts that arrives soonest, or none. |
 | `inferred_contacts(inference)` | **Marked.** Lists the predicted passes, in time order. |
 | `route_with_inferred(bundle, inference)` | **Marked.** Like `route`, over both kinds. Each hop's `basis` is `:confirmed` or `:inferred`. |
@@ -72,6 +72,46 @@ can be left out.
 | `Steadiness.tolerance_percent` | 2 | How much longer their longest gap may be than their shortest. |
 | `Inference.steadiness` | the above | Which pairs are predicted. |
 | `Inference.passes_ahead` | 48 | How many periods after its last logged pass a pair is predicted for. It has no limit, and memory grows with it. |
+| `Inference.days_ahead` | 3 | The same for each daily series, in place of `passes_ahead`, if a pair has exactly one ground station. It may be 0. |
+
+**Ground stations.** A station sees a low satellite for a few orbits and then not for hours, so its
+passes have no single period. Declare it, and they're predicted from one day to the next:
+
+```stet
+import dtn/contacts { Inference, Network }
+
+const log = """
+  node_a,node_b,start,end,bytes
+  north,sat,2027-01-01T10:00:00Z,2027-01-01T10:10:00Z,6000000
+  north,sat,2027-01-01T11:36:00Z,2027-01-01T11:46:00Z,6000000
+  north,sat,2027-01-02T09:54:00Z,2027-01-02T10:04:00Z,6000000
+  north,sat,2027-01-02T11:30:00Z,2027-01-02T11:40:00Z,6000000
+  north,sat,2027-01-03T09:48:00Z,2027-01-03T09:58:00Z,6000000
+  north,sat,2027-01-03T11:24:00Z,2027-01-03T11:34:00Z,6000000
+  north,sat,2027-01-04T09:42:00Z,2027-01-04T09:52:00Z,6000000
+  north,sat,2027-01-04T11:18:00Z,2027-01-04T11:28:00Z,6000000
+  """
+
+fn main() {
+  var network = Network()
+  network.declare_ground_station("north")
+  network.observe_csv(log)
+  for next in network.inferred_contacts(Inference { days_ahead: 1 }) {
+    Console.print("{next.start}")  // 2027-01-05T09:36:00.000Z, and then 2027-01-05T11:12:00.000Z
+  }
+}
+```
+
+That applies to each pair with exactly one ground station. Each pass is linked to the one whose
+middle is nearest to 23 h 45 min before its own, if that's within an hour, and those links make a
+*series*. A series is judged as another pair is, on the gaps between its middles, and its
+predictions are centred a whole number of periods after its latest middle. It has *lapsed*, and
+gives nothing, if its first prediction would start before the pair's last logged pass ends. Two
+predictions that would overlap are both left out. NOTES.md has the exact rules.
+
+**This needs several days of log**, four by default, and **one unlogged pass restarts its series**,
+which then needs as many days again. A ban on the marked calls doesn't stop you declaring a station,
+and declaring one doesn't make it store.
 
 **Routes.** A contact works in both directions, at a rate of its volume over its duration. A bundle
 can wait at its source, but **a relay has to start sending before the contact that brought the
@@ -91,15 +131,19 @@ twice as many. So use `stet build` for a large log, and keep the logs in your te
 These hold for any network, and for whatever options you pass.
 
 **Predictions**
-- `patterns` lists every steady pair and no other. A pattern counts the passes of the longest steady
-  run that ends at the pair's latest pass. Its period is the mean of that run's latest 24 gaps, or
-  of all of them if it has fewer.
-- An inferred contact has no more volume, and lasts no longer, than any pass logged for its pair,
-  and starts only once all of those have ended. That holds in the list and in a route.
-- Only a steady pair is predicted. Each prediction starts a whole number of periods, from 1 to
-  `passes_ahead`, after the start of the pair's last pass. It has just the smallest volume and the
-  shortest duration logged.
-- `inferred_contacts` lists every pass that keeps those two rules and doesn't overlap a confirmed
+- For a pair with no ground station, or two, `patterns` lists the pair just if it's steady. A
+  pattern counts the passes of the longest steady run that ends at the pair's latest pass. Its
+  period is the mean of that run's latest 24 gaps, or of all of them if it has fewer.
+- Such a pair is predicted only if it's steady. Each prediction starts a whole number of periods,
+  from 1 to `passes_ahead`, after the start of the pair's last pass.
+- For a pair with exactly one ground station, `patterns` lists every steady series that hasn't
+  lapsed, and no other. Its run and its period are found in the same way, from its middles.
+- Such a pair is predicted only from those series. Each prediction is centred a whole number of
+  periods, from 1 to `days_ahead`, after its series' latest middle, where no other would overlap it.
+- An inferred contact has just the smallest volume and the shortest duration logged for its pair,
+  and starts only once all of that pair's logged passes have ended. That holds in the list and in a
+  route.
+- `inferred_contacts` lists every pass that keeps those rules and doesn't overlap a confirmed
   contact of its pair, and nothing else. They're in time order, and no two of one pair overlap.
 
 **Routes**
@@ -120,24 +164,28 @@ These hold for any network, and for whatever options you pass.
 **Calls**
 - `patterns`, `inferred_contacts`, `route` and `route_with_inferred` always end, and never panic.
 - Adding contacts loses none, and observing never confirms one. A CSV text that fails adds nothing.
-- `storing_nodes` lists just the nodes that were declared, once each, in the order they were first
-  declared. Only an empty name is refused. Declaring changes no contact, and adding contacts changes
-  no declaration.
+- `storing_nodes` and `ground_stations` each list just the nodes that were declared so, once each,
+  in the order they were first declared. Only an empty name is refused. Declaring changes no contact
+  and nothing in the other list, and adding contacts changes no declaration.
+- Declaring a ground station changes nothing that `route` returns. Nor does it add, remove or change
+  a pattern or a prediction of a pair without it.
 
 **Where the proofs stop.** They start from the contacts that a network holds, so they don't say that
-a CSV text was read correctly. They say nothing about time or memory, and a huge `passes_ahead` can
-use up both. They don't say that a route has the fewest hops, or that one which needs
-predictions has the fewest. Nor can they say that a predicted pass will happen.
+a CSV text was read correctly. They say nothing about time or memory, and a huge `passes_ahead` or
+`days_ahead` can use up both. They don't say that a route has the fewest hops, or that one which
+needs predictions has the fewest. Nor can they say that a predicted pass will happen.
 
 ## What's only tested
 - That CSV rows are read correctly, that bad ones are refused, and that reading doesn't panic.
 - That the options' defaults are those in the table.
-- That `patterns` lists each pair once, in the order they were first logged.
+- That `patterns` lists each pattern once, with pairs in the order they were first logged, and a
+  pair's series earliest latest pass first.
 - That a bundle that's created at its destination gets a route with no hops.
 - That predictions keep up with a period that shrinks by 30 s over a year.
-- That an importer's ban refuses both marked calls, and allows storing nodes.
+- That an importer's ban refuses both marked calls, and allows storing nodes and ground stations.
 - That a year of passes can be handled in seconds. So can a route of 50,000 hops, and 200,000 each
-  of logged, confirmed and predicted contacts, with or without storing nodes.
+  of logged, confirmed and predicted contacts, with or without storing nodes. So can a year of 100
+  ground stations, and one station's 200,000 passes, spread over a year or crowded into its last day.
 
 Patterns, predictions and both kinds of route are also compared with slow models, in tests/.
 
