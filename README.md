@@ -185,7 +185,7 @@ needs predictions has the fewest. Nor can they say that a predicted pass will ha
 - That an importer's ban refuses both marked calls, and allows storing nodes and ground stations.
 - That a year of passes can be handled in seconds. So can a route of 50,000 hops, and 200,000 each
   of logged, confirmed and predicted contacts, with or without storing nodes. So can a year of 100
-  ground stations, and one station's 200,000 passes, spread over a year or crowded into its last day.
+  ground stations, and one station's 200,000 passes, spread over a year or crowded into one day.
 
 Patterns, predictions and both kinds of route are also compared with slow models, in tests/.
 
