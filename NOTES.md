@@ -4,8 +4,10 @@
 None.
 
 ## Rules that must always hold
-1. A predicted pass never promises more bytes than the worst pass that I logged for that pair.
-2. A predicted pass never lasts longer than the shortest pass that I logged for that pair.
+1. A predicted pass never promises more bytes than the worst pass that I logged for that pair, even
+   one that has since been forgotten.
+2. A predicted pass never lasts longer than the shortest pass that I logged for that pair, even one
+   that has since been forgotten.
 3. Unless I make a marked call, my route uses only contacts that an operator confirmed.
 4. My route is in time order: no hop starts before the bundle was created, and a relay that I
    haven't declared as storing always starts sending before the contact that brought the bundle
@@ -24,6 +26,8 @@ None.
 10. No two predictions of a pair overlap.
 11. Declaring a ground station changes no route over confirmed contacts, and no pattern or
     prediction of a pair without it.
+12. Forgetting takes out of the log every entry that ended by the moment I gave, and no other.
+13. Forgetting changes no confirmed contact, no declaration and no route over confirmed contacts.
 
 ## Other rules
 - Node names are compared exactly. CSV cells and column names lose the spaces around them, but a
@@ -59,6 +63,16 @@ None.
   nor are fewer predictions once any is needed.
 - A bundle that's created at its destination gets a route with no hops. Otherwise an unknown node
   has no route.
+
+After forgetting:
+- Each entry was judged and counted by itself, even if it overlapped or repeated another. One that
+  was still under way stays whole, and those that remain keep their order.
+- Passes, steady runs, series and a pair's "last logged pass" come from the entries that remain. A
+  pair's place among the patterns goes by the first of them.
+- A pair keeps its smallest volume and shortest duration, even if none of its entries remain. That
+  duration is also the one that centres a daily prediction, and so decides if a series has lapsed.
+- The moment isn't remembered. An entry that's logged later is kept however old it is, so a pass may
+  then be predicted at or before the time of one that was forgotten.
 
 For a pair with exactly one ground station:
 - A pass's middle is halfway from its start to its end, rounded down to a microsecond.
