@@ -5,6 +5,7 @@ pub module
 
 must only panic explicitly
 
+import ./caps { Caps, caps_of }
 import ./contact { are_apart, are_in_start_order }
 import ./contact_csv { read_contacts }
 import ./contact_table { ContactTable }
@@ -172,13 +173,23 @@ pub spec fn Network.history_of(self, pair: Pair) -> [Contact] {
   @observed_contacts().filter(seen => seen.pair == pair)
 }
 
+// The smallest volume and the shortest duration that were logged for a pair, if any were.
+spec fn Network.worst_of(self, pair: Pair) -> Caps? {
+  claim (result is none) == @history_of(pair).is_empty()
+  claim if result is some(worst) { worst.are_worst_of(@history_of(pair)) }
+
+  volume = try @history_of(pair).map(seen => seen.volume).min()
+  duration = try @history_of(pair).map(seen => seen.end - seen.start).min()
+  Caps { volume, duration }
+}
+
 // Whether the log shows that the pattern's pair is steady, with just this period. If the pair has
 // exactly one ground station, it's one of its series that has to be steady, and not have lapsed.
 pub spec fn Network.has_pattern(self, pattern: Pattern, steadiness: Steadiness) -> Bool {
   history = @history_of(pattern.pair)
   if @has_one_station(pattern.pair) {
-    any series: Series {
-      series.is_live(history, steadiness)
+    @worst_of(pattern.pair) is some(worst) and any series: Series {
+      series.is_live(history, worst.duration, steadiness)
         and pattern.period == series.run.period
         and pattern.passes == series.run.passes
         and pattern.last_start == series.last_start
@@ -236,9 +247,10 @@ fn Network.patterns_of(self, pair: Pair, steadiness: Steadiness) -> List<Pattern
 
   history = @observed.of_pair(pair)
   proof same_entries_same_passes(history, @history_of(pair))
-  proof same_entries_same_series(history, @history_of(pair), steadiness)
   if @is_daily(pair) {
-    live = live_series(history, steadiness)
+    worst = caps_of(history) else return []
+    proof same_entries_same_series(history, @history_of(pair), worst.duration, steadiness)
+    live = live_series(history, worst.duration, steadiness)
     patterns = live.map(one => one.pattern(pair))
     prove every pattern in patterns { pattern.pair == pair and @has_pattern(pattern, steadiness) }
     prove every pattern: Pattern {
@@ -254,7 +266,8 @@ fn Network.patterns_of(self, pair: Pair, steadiness: Steadiness) -> List<Pattern
 // Whether a pass of this pair is due to start at this time.
 pub spec fn Network.is_due(self, pair: Pair, start: Moment, options: Inference) -> Bool {
   if @has_one_station(pair) {
-    is_on_daily_schedule(start, @history_of(pair), options)
+    @worst_of(pair) is some(worst)
+      and is_on_daily_schedule(start, @history_of(pair), worst, options)
   } else {
     any pattern: Pattern {
       pattern.pair == pair
@@ -267,7 +280,8 @@ pub spec fn Network.is_due(self, pair: Pair, start: Moment, options: Inference) 
 // Whether this is one of a pair's next passes, with nothing confirmed in its place.
 pub spec fn Network.predicts(self, predicted: Contact, options: Inference) -> Bool {
   @is_due(predicted.pair, predicted.start, options)
-    and is_worst_case(predicted, @history_of(predicted.pair))
+    and @worst_of(predicted.pair) is some(worst)
+    and is_worst_case(predicted, @history_of(predicted.pair), worst)
     and every promised in @confirmed_contacts() { not predicted.overlaps(promised) }
 }
 
@@ -326,19 +340,20 @@ fn Network.infer_pair(self, pair: Pair, options: Inference) -> List<Contact> {
   claim are_apart(result)
 
   history = @observed.of_pair(pair)
+  worst = caps_of(history) else return []
   proof same_entries_same_passes(history, @history_of(pair))
   prove every predicted: Contact {
-    is_worst_case(predicted, history) == is_worst_case(predicted, @history_of(pair))
+    is_worst_case(predicted, history, worst) == is_worst_case(predicted, @history_of(pair), worst)
   }
 
   if @is_daily(pair) {
-    proof same_entries_same_schedule(history, @history_of(pair), options)
-    return clear_of(next_daily_passes(history, options), @confirmed.of_pair(pair))
+    proof same_entries_same_schedule(history, @history_of(pair), worst, options)
+    return clear_of(next_daily_passes(history, worst, options), @confirmed.of_pair(pair))
   }
 
   pattern = find_pattern(history, options.steadiness) else return []
   prove @has_pattern(pattern, options.steadiness) and pattern.pair == pair
-  passes = next_passes(history, pattern, options.passes_ahead)
+  passes = next_passes(history, worst, pattern, options.passes_ahead)
   clear_of(passes, @confirmed.of_pair(pair))
 }
 

@@ -1,8 +1,9 @@
 // Predicts a steady pair's next passes.
 
+import ./caps { Caps }
 import ./contact { Contact, Pair, Volume, are_apart, are_in_start_order }
 import ./periods { Pattern, Steadiness }
-import ./series { Series, live_series, same_entries_same_series, shortest_duration }
+import ./series { Series, live_series, same_entries_same_series }
 
 // A pair is predicted for passes_ahead periods after its last logged pass, and no further. Errors
 // add up with each period, and a pair that has fallen silent shouldn't be relied on forever. If a
@@ -14,7 +15,8 @@ pub data Inference {
   days_ahead: Size = 3,
 }
 
-// What a pair's history allows a prediction: its volume, its duration and its earliest start.
+// What a pair's caps and history allow a prediction: its volume, its duration and its earliest
+// start.
 data Limits { pair: Pair, volume: Volume, duration: Duration, last_end: Moment }
 
 // A start that a series predicts. Two series may predict the same one.
@@ -32,12 +34,11 @@ pub spec fn is_within_history(predicted: Contact, log: [Contact]) -> Bool {
   }
 }
 
-// Whether a prediction has just the smallest volume and the shortest duration in its pair's
-// history, and comes after all of it.
-pub spec fn is_worst_case(predicted: Contact, history: [Contact]) -> Bool {
+// Whether a prediction has just its pair's caps, and comes after all of its history.
+pub spec fn is_worst_case(predicted: Contact, history: [Contact], caps: Caps) -> Bool {
   is_within_history(predicted, history)
-    and (any seen in history { predicted.volume == seen.volume })
-    and any seen in history { predicted.end - predicted.start == seen.end - seen.start }
+    and predicted.volume == caps.volume
+    and predicted.end - predicted.start == caps.duration
 }
 
 // Whether a time is from 1 to passes_ahead whole periods after the start of the last logged pass.
@@ -54,9 +55,9 @@ spec fn Due.is_centred(self, duration: Duration, days_ahead: Int) -> Bool {
 }
 
 // Whether a steady series that hasn't lapsed predicts this start.
-spec fn Due.is_predicted(self, history: [Contact], options: Inference) -> Bool {
-  @series.is_live(history, options.steadiness)
-    and @is_centred(shortest_duration(history), options.days_ahead)
+spec fn Due.is_predicted(self, history: [Contact], caps: Caps, options: Inference) -> Bool {
+  @series.is_live(history, caps.duration, options.steadiness)
+    and @is_centred(caps.duration, options.days_ahead)
 }
 
 spec fn Due.is_clear_of(self, other: Due, duration: Duration) -> Bool {
@@ -65,87 +66,89 @@ spec fn Due.is_clear_of(self, other: Due, duration: Duration) -> Bool {
 
 // Whether one of the history's series predicts a pass at this time, and no other prediction would
 // overlap it.
-pub spec fn is_on_daily_schedule(start: Moment, history: [Contact], options: Inference) -> Bool {
+pub spec fn is_on_daily_schedule(
+  start: Moment,
+  history: [Contact],
+  caps: Caps,
+  options: Inference,
+) -> Bool {
   any due: Due {
-    due.start == start and due.is_predicted(history, options) and every other: Due {
-      if other.is_predicted(history, options) { due.is_clear_of(other, shortest_duration(history)) }
+    due.start == start and due.is_predicted(history, caps, options) and every other: Due {
+      if other.is_predicted(history, caps, options) { due.is_clear_of(other, caps.duration) }
     }
   }
 }
 
 // The order of a history doesn't matter, and nor do repeats.
-pub proof fn same_entries_same_schedule(one: [Contact], other: [Contact], options: Inference) {
+pub proof fn same_entries_same_schedule(
+  one: [Contact],
+  other: [Contact],
+  caps: Caps,
+  options: Inference,
+) {
   require every seen in one { other.has(seen) }
   require every seen in other { one.has(seen) }
   claim every start: Moment {
-    is_on_daily_schedule(start, one, options) == is_on_daily_schedule(start, other, options)
+    is_on_daily_schedule(start, one, caps, options)
+      == is_on_daily_schedule(start, other, caps, options)
   }
 
-  same_entries_same_series(one, other, options.steadiness)
+  same_entries_same_series(one, other, caps.duration, options.steadiness)
   prove every due: Due {
-    due.is_predicted(one, options) == due.is_predicted(other, options)
+    due.is_predicted(one, caps, options) == due.is_predicted(other, caps, options)
   }
 }
 
-fn limits_of(history: [Contact]) -> Limits? {
+fn limits_of(history: [Contact], caps: Caps) -> Limits? {
+  proved require caps.are_within(history)
   proved require every seen in history { seen.pair == history[0].pair }
   claim (result is none) == history.is_empty()
   claim if result is some(limits) {
-    limits.duration == shortest_duration(history)
-      and limits.duration > 0s
-      and any seen in history { seen.end == limits.last_end }
+    limits.duration == caps.duration and any seen in history { seen.end == limits.last_end }
   }
 
   claim if result is some(limits) {
     every predicted: Contact {
-      is_worst_case(predicted, history)
+      is_worst_case(predicted, history, caps)
         == (limits.fits(predicted) and predicted.start >= limits.last_end)
     }
   }
 
-  first = try history.first()
-  var volume = first.volume, duration = first.duration(), last_end = first.end
-  for at, seen in history {
-    invariant every earlier in history[..at] {
-      volume <= earlier.volume and duration <= earlier.duration() and last_end >= earlier.end
-    }
-
-    // Each limit is one that some pass really had.
-    invariant any one in history { volume == one.volume }
-    invariant any one in history { duration == one.duration() }
-
-    volume = min(volume, seen.volume)
-    duration = min(duration, seen.duration())
-    last_end = max(last_end, seen.end)
-  }
-
-  Limits { pair: first.pair, volume, duration, last_end }
+  last = try history.max_by(seen => seen.end)
+  Limits { pair: last.pair, volume: caps.volume, duration: caps.duration, last_end: last.end }
 }
 
-// The history is all that was ever logged for the pattern's pair, and not just its steady run.
-pub fn next_passes(history: [Contact], pattern: Pattern, passes_ahead: Size) -> List<Contact> {
+// The history is all that's in the log for the pattern's pair, and not just its steady run.
+pub fn next_passes(
+  history: [Contact],
+  caps: Caps,
+  pattern: Pattern,
+  passes_ahead: Size,
+) -> List<Contact> {
+  proved require caps.are_within(history)
   proved require pattern.period > 0s and every seen in history { seen.pair == pattern.pair }
   claim every predicted in result { is_within_history(predicted, history) }
   claim every predicted: Contact {
     result.has(predicted)
       == (is_on_schedule(predicted.start, pattern, passes_ahead)
-        and is_worst_case(predicted, history))
+        and is_worst_case(predicted, history, caps))
   }
 
   claim every j in 0..result.size {
     every i in 0..j { result[j].start - result[i].start >= pattern.period }
   }
 
-  Limits { pair, volume, duration, last_end } = limits_of(history) else return []
+  Limits { pair, volume, duration, last_end } = limits_of(history, caps) else return []
   var passes = List<Contact>(), start = pattern.last_start
   for done in 0..passes_ahead {
     invariant start.micros() == pattern.last_start.micros() + done * pattern.period.micros()
     invariant every predicted in passes {
-      is_on_schedule(predicted.start, pattern, done) and is_worst_case(predicted, history)
+      is_on_schedule(predicted.start, pattern, done) and is_worst_case(predicted, history, caps)
     }
 
     invariant every predicted: Contact {
-      if is_on_schedule(predicted.start, pattern, done) and is_worst_case(predicted, history) {
+      if is_on_schedule(predicted.start, pattern, done)
+          and is_worst_case(predicted, history, caps) {
         passes.has(predicted)
       }
     }
@@ -162,18 +165,19 @@ pub fn next_passes(history: [Contact], pattern: Pattern, passes_ahead: Size) -> 
 }
 
 // Returns the next passes of one pair's live series in time order, without any that overlap.
-pub fn next_daily_passes(history: [Contact], options: Inference) -> List<Contact> {
+pub fn next_daily_passes(history: [Contact], caps: Caps, options: Inference) -> List<Contact> {
+  proved require caps.are_within(history)
   proved require every seen in history { seen.pair == history[0].pair }
   claim every predicted: Contact {
     result.has(predicted)
-      == (is_on_daily_schedule(predicted.start, history, options)
-        and is_worst_case(predicted, history))
+      == (is_on_daily_schedule(predicted.start, history, caps, options)
+        and is_worst_case(predicted, history, caps))
   }
 
   claim are_in_start_order(result) and are_apart(result)
 
-  limits = limits_of(history) else return []
-  live = live_series(history, options.steadiness)
+  limits = limits_of(history, caps) else return []
+  live = live_series(history, caps.duration, options.steadiness)
   var dues = List<Due>()
   for at, series in live {
     invariant every due: Due {
@@ -187,7 +191,7 @@ pub fn next_daily_passes(history: [Contact], options: Inference) -> List<Contact
   }
 
   dues.sort_by(due => due.start)
-  prove every due: Due { dues.has(due) == due.is_predicted(history, options) }
+  prove every due: Due { dues.has(due) == due.is_predicted(history, caps, options) }
   prove every due in dues { due.start >= limits.last_end } by {
     prove due.start.micros() >= due.series.start_after(1, limits.duration)
   }

@@ -1,9 +1,12 @@
+import ./caps { caps_of }
 import ./helpers { at, pass, passes_at }
 import ./periods { Run, find_pattern }
 
+fn worst(history: [Contact]) -> Caps { caps_of(history) else panic("a test's history is empty") }
+
 fn next(history: [Contact], passes_ahead: Size) -> List<Contact> {
   pattern = find_pattern(history, Steadiness {}) else panic("a test's history isn't steady")
-  next_passes(history, pattern, passes_ahead)
+  next_passes(history, worst(history), pattern, passes_ahead)
 }
 
 test "passes go on from the last one, a period apart" {
@@ -75,7 +78,7 @@ test "booked contacts may be in any order, and one may lie inside another" {
 const day = 86_400
 
 fn next_daily(history: [Contact], days_ahead: Size) -> List<Contact> {
-  next_daily_passes(history, Inference { days_ahead })
+  next_daily_passes(history, worst(history), Inference { days_ahead })
 }
 
 // Returns the four latest passes of a series whose next one is due to start at this time.
@@ -104,7 +107,8 @@ test "a daily pass that's left out for one overlap still rules out another" {
   }
 
   dues = [0, 90, 180].map(start => Due { series, start: at(start) })
-  limits = limits_of(passes_at([-day])) else panic("the history isn't empty")
+  history = passes_at([-day])
+  limits = limits_of(history, worst(history)) else panic("the history isn't empty")
   expect lone_passes([dues[0], dues[2]], limits) == passes_at([0, 180])
   expect lone_passes(dues, limits) == []
 }

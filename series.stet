@@ -26,13 +26,6 @@ spec fn logged_middles(history: [Contact]) -> [Moment] {
   range_list(0, min(starts.size, ends.size)).map(at => starts[at] + (ends[at] - starts[at]) / 2)
 }
 
-pub spec fn shortest_duration(history: [Contact]) -> Duration {
-  claim every seen in history { result <= seen.end - seen.start }
-  claim history.is_empty() or any seen in history { result == seen.end - seen.start }
-
-  history.map(seen => seen.end - seen.start).min() else 0s
-}
-
 // How far one middle is from 23 h 45 min before another.
 spec fn miss(earlier: Moment, later: Moment) -> Int {
   (later.micros() - earlier.micros() - (23h + 45m).micros()).abs()
@@ -68,37 +61,43 @@ pub spec fn Series.start_after(self, periods: Int, duration: Duration) -> Int {
   @last_middle.micros() + periods * @run.period.micros() - duration.micros() / 2
 }
 
-// Whether this is one of the history's series, and it's steady and hasn't lapsed.
-pub spec fn Series.is_live(self, history: [Contact], steadiness: Steadiness) -> Bool {
+// Whether this is one of the history's series, and it's steady and hasn't lapsed. Shortest is how
+// long its predictions last.
+pub spec fn Series.is_live(
+  self,
+  history: [Contact],
+  shortest: Duration,
+  steadiness: Steadiness,
+) -> Bool {
   middles = logged_middles(history)
   (any at, middle in middles {
     @last_middle == middle and @last_start == logged_starts(history)[at]
   })
     and (not any later in middles { is_forerunner(middles, @last_middle, later) })
     and @run.describes(series_to(middles, @last_middle), steadiness)
-    and every seen in history {
-      @start_after(1, shortest_duration(history)) >= seen.end.micros()
-    }
+    and every seen in history { @start_after(1, shortest) >= seen.end.micros() }
 }
 
 // Returns the steady series that haven't lapsed, earliest latest pass first. The history is one
-// pair's contacts, in any order.
-pub fn live_series(history: [Contact], steadiness: Steadiness) -> List<Series> {
-  claim every series: Series { result.has(series) == series.is_live(history, steadiness) }
+// pair's contacts, in any order, and shortest is how long its predictions last.
+pub fn live_series(history: [Contact], shortest: Duration, steadiness: Steadiness) -> List<Series> {
+  proved require shortest > 0s
+  claim every series: Series {
+    result.has(series) == series.is_live(history, shortest, steadiness)
+  }
+
   claim every j in 0..result.size {
     every i in 0..j { result[i].last_middle < result[j].last_middle }
   }
 
   claim every series in result { series.run.period > 0s }
 
-  shortest = history.map(seen => seen.duration()).min() else return []
   passes = merge_entries(history)
-  last_end = passes[passes.size - 1].end
+  last_end = passes.last()?.end else return []
   middles = passes.map(pass => pass.middle())
 
   // These tie what the code has worked out to the terms that is_live uses.
   prove middles == logged_middles(history) and are_rising(middles)
-  prove shortest == shortest_duration(history)
   prove any seen in history { seen.end == last_end }
 
   forerunners = List.filled_by(middles.size, at => find_forerunner(middles, at))
@@ -107,20 +106,20 @@ pub fn live_series(history: [Contact], steadiness: Steadiness) -> List<Series> {
   var live = List<Series>()
   for at, latest in passes {
     invariant every series in live {
-      series.is_live(history, steadiness)
+      series.is_live(history, shortest, steadiness)
         and series.run.period > 0s
         and at > 0
         and series.last_middle <= middles[at - 1]
     }
 
     invariant every series: Series {
-      if series.is_live(history, steadiness) and middles[..at].has(series.last_middle) {
+      if series.is_live(history, shortest, steadiness) and middles[..at].has(series.last_middle) {
         live.has(series)
       }
     }
 
     prove every series: Series {
-      if series.is_live(history, steadiness) and series.last_middle == middles[at] {
+      if series.is_live(history, shortest, steadiness) and series.last_middle == middles[at] {
         not continued[at]
           and series.last_start == latest.start
           and last_end - middles[at] + shortest / 2 <= series.run.period <= usual_gap + leeway
@@ -222,12 +221,16 @@ proof fn period_is_about_a_day(
 }
 
 // The order of a history doesn't matter, and nor do repeats.
-pub proof fn same_entries_same_series(one: [Contact], other: [Contact], steadiness: Steadiness) {
+pub proof fn same_entries_same_series(
+  one: [Contact],
+  other: [Contact],
+  shortest: Duration,
+  steadiness: Steadiness,
+) {
   require every seen in one { other.has(seen) }
   require every seen in other { one.has(seen) }
-  claim shortest_duration(one) == shortest_duration(other)
   claim every series: Series {
-    series.is_live(one, steadiness) == series.is_live(other, steadiness)
+    series.is_live(one, shortest, steadiness) == series.is_live(other, shortest, steadiness)
   }
 
   same_entries_same_passes(one, other)

@@ -2,8 +2,8 @@ import ./helpers { at, pass, passes_at }
 
 const day = 86_400
 
-fn periods_of(history: [Contact]) -> List<Duration> {
-  live_series(history, Steadiness {}).map(series => series.run.period)
+fn periods_of(history: [Contact], shortest: Duration = 100s) -> List<Duration> {
+  live_series(history, shortest, Steadiness {}).map(series => series.run.period)
 }
 
 test "a forerunner is within an hour of the usual gap, to the microsecond" {
@@ -44,7 +44,7 @@ test "two series may share earlier passes" {
 
 test "a series' period follows its latest 24 gaps, and its run counts every pass" {
   starts = List.filled_by(40, n => n * day + max(n - 27, 0) * 60)
-  found = live_series(passes_at(starts), Steadiness {})
+  found = live_series(passes_at(starts), 100s, Steadiness {})
   expect found.map(series => series.run) == [Run { passes: 40, period: 24h + 30s }]
 }
 
@@ -58,6 +58,12 @@ test "a series lapses once a logged pass ends after its first prediction would s
   (overrun, lapses) = each((0us, false), (1us, true))
   long = Contact("ground", "sat", at(4 * gap - 30_000), at(4 * gap) + overrun, 1000)
   expect periods_of(passes_at([0, gap, 2 * gap, 3 * gap]) + [long]).is_empty() == lapses
+}
+
+test "shorter predictions start later, so their series lapses later" {
+  (shortest, lapses) = each((80s, false), (80s + 2us, true))
+  long = pass("ground", "sat", 4 * day - 30_000, 4 * day + 10)
+  expect periods_of(passes_at([0, day, 2 * day, 3 * day]) + [long], shortest).is_empty() == lapses
 }
 
 test "an empty history has no series" { expect periods_of([]) == [] }
