@@ -17,17 +17,8 @@ pub spec fn Caps.are_worst_of(self, entries: [Contact]) -> Bool {
     and any seen in entries { @duration == seen.end - seen.start }
 }
 
-// Returns none if there are no entries.
-pub fn caps_of(entries: [Contact]) -> Caps? {
-  claim (result is none) == entries.is_empty()
-  claim if result is some(caps) { caps.are_worst_of(entries) }
-
-  var caps: Caps? = none
-  for seen in entries { caps = tightened(caps, seen) }
-  caps
-}
-
-fn tightened(caps: Caps?, seen: Contact) -> Caps {
+// Returns the caps once one more entry is counted. With no entries before it, they're its own.
+pub fn tightened(caps: Caps?, seen: Contact) -> Caps {
   Caps { volume, duration } = caps
     else return Caps { volume: seen.volume, duration: seen.duration() }
   Caps { volume: min(volume, seen.volume), duration: min(duration, seen.duration()) }

@@ -5,14 +5,15 @@ pub module
 
 must only panic explicitly
 
-import ./caps { Caps, caps_of }
+import ./caps { Caps, tightened }
 import ./contact { are_apart, are_in_start_order }
 import ./contact_csv { read_contacts }
 import ./contact_table { ContactTable }
+import ./forgotten { Forgotten }
 import ./hop
 import ./inference {
-  clear_of, is_on_daily_schedule, same_entries_same_schedule, is_on_schedule, is_within_history,
-  is_worst_case, next_daily_passes, next_passes,
+  clear_of, is_no_better_than, is_on_daily_schedule, same_entries_same_schedule, is_on_schedule,
+  is_within_history, is_worst_case, next_daily_passes, next_passes,
 }
 import ./periods { find_pattern, is_steady, logged_starts, same_entries_same_passes }
 import ./routing { Candidate, earliest_route, is_possible }
@@ -40,19 +41,33 @@ pub type Inference = inference.Inference
 // confirmed, the nodes that store bundles, and those that are ground stations.
 pub type Network {
   observed: ContactTable,
+  forgotten: Forgotten,
   confirmed: ContactTable,
   storing: Set<Node>,
   stations: Set<Node>,
 }
+  claim every pub method except [forget_ended_by] {
+    @forgotten_contacts() == (old self).forgotten_contacts()
+  }
 
 pub fn Network.new() -> Network {
   claim result.observed_contacts().is_empty() and result.confirmed_contacts().is_empty()
   claim result.storing_nodes().is_empty() and result.ground_stations().is_empty()
+  claim result.forgotten_contacts().is_empty()
 
-  Network { observed: ContactTable(), confirmed: ContactTable(), storing: Set(), stations: Set() }
+  Network {
+    observed: ContactTable(),
+    forgotten: Forgotten(),
+    confirmed: ContactTable(),
+    storing: Set(),
+    stations: Set(),
+  }
 }
 
 pub fn Network.observed_contacts(self) -> [Contact] { @observed.all() }
+
+// Every entry that has been taken out of the log. A network doesn't store them.
+pub spec fn Network.forgotten_contacts(self) -> [Contact] { @forgotten.all() }
 
 pub fn Network.confirmed_contacts(self) -> [Contact] { @confirmed.all() }
 
@@ -108,6 +123,36 @@ pub fn Network.confirm_csv(edit self, text: Str) fails ReadError {
   claim @ground_stations() == (old self).ground_stations()
 
   for promised in read_contacts(text) { @confirm(promised) }
+}
+
+// Forgets each log entry that ended at or before this moment, and returns how many there were.
+// They still count toward their pair's smallest volume and shortest duration.
+pub fn Network.forget_ended_by(edit self, moment: Moment) -> Size {
+  spec log = (old self).observed_contacts()
+
+  claim terminates
+  claim never panics
+  claim @observed_contacts() == log.filter(seen => seen.end > moment)
+  claim @forgotten_contacts()
+    == (old self).forgotten_contacts() + log.filter(seen => seen.end <= moment)
+  claim result == log.size - @observed_contacts().size
+  claim if result == 0 { identical(self, old self) }
+  claim @confirmed_contacts() == (old self).confirmed_contacts()
+  claim @storing_nodes() == (old self).storing_nodes()
+  claim @ground_stations() == (old self).ground_stations()
+  claim every bundle: Bundle { @route(bundle) == (old self).route(bundle) }
+
+  count = @observed.all().count(seen => seen.end <= moment)
+  if count == 0 { return 0 }
+
+  // A new table gives the old one's memory back, and lists pairs by their first remaining entry.
+  var kept = ContactTable()
+  for seen in @observed.all() {
+    if seen.end <= moment { @forgotten.add(seen) } else { kept.add(seen) }
+  }
+
+  @observed = kept
+  count
 }
 
 // Declares that a node stores bundles, in any amount and for any time. It needn't have any contacts
@@ -173,14 +218,30 @@ pub spec fn Network.history_of(self, pair: Pair) -> [Contact] {
   @observed_contacts().filter(seen => seen.pair == pair)
 }
 
-// The smallest volume and the shortest duration that were logged for a pair, if any were.
-spec fn Network.worst_of(self, pair: Pair) -> Caps? {
-  claim (result is none) == @history_of(pair).is_empty()
-  claim if result is some(worst) { worst.are_worst_of(@history_of(pair)) }
+// Every entry that was ever logged for a pair, whether or not it has been forgotten.
+spec fn Network.ever_logged(self, pair: Pair) -> [Contact] {
+  @forgotten_contacts().filter(seen => seen.pair == pair) + @history_of(pair)
+}
 
-  volume = try @history_of(pair).map(seen => seen.volume).min()
-  duration = try @history_of(pair).map(seen => seen.end - seen.start).min()
+// The smallest volume and the shortest duration that were ever logged for a pair, if any were.
+spec fn Network.worst_of(self, pair: Pair) -> Caps? {
+  claim (result is none) == @ever_logged(pair).is_empty()
+  claim if result is some(worst) { worst.are_worst_of(@ever_logged(pair)) }
+
+  volume = try @ever_logged(pair).map(seen => seen.volume).min()
+  duration = try @ever_logged(pair).map(seen => seen.end - seen.start).min()
   Caps { volume, duration }
+}
+
+// The history is the pair's entries that are still in the log.
+fn Network.caps_of(self, pair: Pair, history: [Contact]) -> Caps? {
+  proved require every seen in history { @history_of(pair).has(seen) }
+  proved require every seen in @history_of(pair) { history.has(seen) }
+  claim result == @worst_of(pair)
+
+  var worst = @forgotten.caps_of(pair)
+  for seen in history { worst = tightened(worst, seen) }
+  worst
 }
 
 // Whether the log shows that the pattern's pair is steady, with just this period. If the pair has
@@ -248,7 +309,7 @@ fn Network.patterns_of(self, pair: Pair, steadiness: Steadiness) -> List<Pattern
   history = @observed.of_pair(pair)
   proof same_entries_same_passes(history, @history_of(pair))
   if @is_daily(pair) {
-    worst = caps_of(history) else return []
+    worst = @caps_of(pair, history) else return []
     proof same_entries_same_series(history, @history_of(pair), worst.duration, steadiness)
     live = live_series(history, worst.duration, steadiness)
     patterns = live.map(one => one.pattern(pair))
@@ -297,6 +358,7 @@ pub restricted fn Network.inferred_contacts(
   claim never panics
   claim every predicted: Contact { result.has(predicted) == @predicts(predicted, options) }
   claim every predicted in result { is_within_history(predicted, @observed_contacts()) }
+  claim every predicted in result { is_no_better_than(predicted, @forgotten_contacts()) }
   claim every predicted in result {
     every promised in @confirmed_contacts() { not predicted.overlaps(promised) }
   }
@@ -310,6 +372,7 @@ pub restricted fn Network.inferred_contacts(
 fn Network.infer(self, options: Inference) -> List<Contact> {
   claim every predicted: Contact { result.has(predicted) == @predicts(predicted, options) }
   claim every predicted in result { is_within_history(predicted, @observed_contacts()) }
+  claim every predicted in result { is_no_better_than(predicted, @forgotten_contacts()) }
   claim every predicted in result {
     every promised in @confirmed_contacts() { not predicted.overlaps(promised) }
   }
@@ -340,7 +403,7 @@ fn Network.infer_pair(self, pair: Pair, options: Inference) -> List<Contact> {
   claim are_apart(result)
 
   history = @observed.of_pair(pair)
-  worst = caps_of(history) else return []
+  worst = @caps_of(pair, history) else return []
   proof same_entries_same_passes(history, @history_of(pair))
   prove every predicted: Contact {
     is_worst_case(predicted, history, worst) == is_worst_case(predicted, @history_of(pair), worst)
@@ -421,6 +484,7 @@ pub restricted fn Network.route_with_inferred(
       match leg.basis {
         :confirmed => @confirmed_contacts().has(leg.contact)
         :inferred => is_within_history(leg.contact, @observed_contacts())
+          and is_no_better_than(leg.contact, @forgotten_contacts())
       }
     }
   }

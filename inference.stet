@@ -34,6 +34,16 @@ pub spec fn is_within_history(predicted: Contact, log: [Contact]) -> Bool {
   }
 }
 
+// Whether a prediction promises no more bytes and no more time than any of these entries that's of
+// its pair.
+pub spec fn is_no_better_than(predicted: Contact, entries: [Contact]) -> Bool {
+  every seen in entries {
+    if seen.pair == predicted.pair {
+      predicted.volume <= seen.volume and predicted.end - predicted.start <= seen.end - seen.start
+    }
+  }
+}
+
 // Whether a prediction has just its pair's caps, and comes after all of its history.
 pub spec fn is_worst_case(predicted: Contact, history: [Contact], caps: Caps) -> Bool {
   is_within_history(predicted, history)

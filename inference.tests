@@ -1,8 +1,12 @@
-import ./caps { caps_of }
+import ./caps { tightened }
 import ./helpers { at, pass, passes_at }
 import ./periods { Run, find_pattern }
 
-fn worst(history: [Contact]) -> Caps { caps_of(history) else panic("a test's history is empty") }
+fn worst(history: [Contact]) -> Caps {
+  var caps = tightened(none, history[0])
+  for seen in history { caps = tightened(caps, seen) }
+  caps
+}
 
 fn next(history: [Contact], passes_ahead: Size) -> List<Contact> {
   pattern = find_pattern(history, Steadiness {}) else panic("a test's history isn't steady")

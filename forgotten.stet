@@ -1,0 +1,36 @@
+// What's left of log entries once they're forgotten. A pair's worst pass caps its predictions for
+// ever, so its caps are kept, in the same space however many entries it had.
+
+import ./caps { Caps, tightened }
+import ./contact { Contact, Pair }
+
+// The entries are only there for claims to speak of, and take no memory.
+pub type Forgotten { by_pair: Map<Pair, Caps>, entries: ProofOnly<List<Contact>> }
+  claim every seen in @entries { @by_pair.has(seen.pair) }
+  claim every pair, caps in @by_pair {
+    caps.are_worst_of(@entries.filter(seen => seen.pair == pair))
+  }
+
+pub fn Forgotten.new() -> Forgotten {
+  claim result.all().is_empty()
+
+  Forgotten { by_pair: Map(), entries: proof_only([]) }
+}
+
+pub spec fn Forgotten.all(self) -> [Contact] { @entries }
+
+pub fn Forgotten.add(edit self, seen: Contact) {
+  claim @all() == (old self).all() + [seen]
+
+  @by_pair[seen.pair] = tightened(@by_pair.get(seen.pair), seen)
+  @entries = proof_only(@entries + [seen])
+}
+
+// Returns none if no entry of the pair was forgotten.
+pub fn Forgotten.caps_of(self, pair: Pair) -> Caps? {
+  spec own = @all().filter(seen => seen.pair == pair)
+
+  claim if result is some(caps) { caps.are_worst_of(own) } else { own.is_empty() }
+
+  @by_pair.get(pair)
+}
