@@ -46,11 +46,13 @@ fn model_pattern(log: [Pass], is_relay: Bool, steadiness: Steadiness) -> Pattern
   }
 }
 
-fn model(log: [Pass], is_relay: Bool, options: Inference) -> List<Contact> {
+// Forgotten passes count for a prediction's length and volume, and for nothing else.
+fn model(log: [Pass], is_relay: Bool, options: Inference, forgotten: [Pass] = []) -> List<Contact> {
   pattern = model_pattern(log, is_relay, options.steadiness) else return []
   own = log.filter(pass => pass.is_relay == is_relay)
-  length = own.map(pass => Int(pass.length)).sorted()[0]
-  volume = own.map(pass => pass.volume).sorted()[0]
+  ever = own + forgotten.filter(pass => pass.is_relay == is_relay)
+  length = ever.map(pass => Int(pass.length)).sorted()[0]
+  volume = ever.map(pass => pass.volume).sorted()[0]
   List
     .filled_by(options.passes_ahead, n => pattern.last_start + pattern.period * (n + 1))
     .map(start => contact_for(is_relay, start, length, volume))
@@ -151,4 +153,52 @@ test "patterns and predictions match the model for any options, beside confirmed
   }
 
   expect predicted >= 1000 and replaced >= 100
+}
+
+test "the log, patterns and predictions match the model as entries are logged and forgotten" {
+  var rng = random.new(1), predicted = 0, capped = 0
+  steadiness = Steadiness { min_passes: 3, tolerance_percent: 25 }
+  options = Inference { steadiness, passes_ahead: 2 }
+  for _ in 0..500 {
+    var network = Network(), log = List<Pass>(), forgotten = List<Pass>()
+    for _ in 0..3 {
+      for pass in crowded_log(edit rng) {
+        network.observe(pass.contact())
+        log.push(pass)
+      }
+
+      second = rng.below(40)
+      ended = log.filter(pass => pass.start + pass.length <= second)
+      log.retain(pass => not ended.has(pass))
+      forgotten += ended
+      expect network.forget_ended_by(Moment.from_seconds(second)) == ended.size
+      expect network.observed_contacts() == log.map(pass => pass.contact())
+
+      first = log.first() else continue
+      pairs = [first.is_relay, not first.is_relay]
+      expect network.patterns(steadiness)
+        == pairs.filter_map(is_relay => model_pattern(log, is_relay, steadiness))
+
+      passes = pairs.flat_map(is_relay => model(log, is_relay, options, forgotten))
+      expect network.inferred_contacts(options) == passes.sorted_by(next => next.start)
+      predicted += passes.size
+      if passes != pairs.flat_map(is_relay => model(log, is_relay, options)) { capped += 1 }
+    }
+  }
+
+  expect predicted >= 300 and capped >= 50
+}
+
+test "keeping a pair's latest 25 passes keeps its predictions" {
+  var rng = random.new(1), network = Network(), starts: List<Int> = [0]
+  for _ in 0..60 { starts.push(starts[starts.size - 1] + 1000 + rng.below(20)) }
+  for start in starts {
+    network.observe(
+      contact_for(false, Moment.from_seconds(start), 1 + rng.below(60), rng.below(99))
+    )
+  }
+
+  before = network.inferred_contacts()
+  expect network.forget_ended_by(Moment.from_seconds(starts[starts.size - 25])) == starts.size - 25
+  expect network.inferred_contacts() == before and before.size == 48
 }

@@ -52,10 +52,18 @@ type Expected {
   replaced: Int = 0,
 }
 
-fn model(log: [Contact], confirmed: [Contact], options: Inference) -> Expected {
+// Forgotten entries count for a prediction's length and volume, and for nothing else.
+fn model(
+  log: [Contact],
+  confirmed: [Contact],
+  options: Inference,
+  forgotten: [Contact] = [],
+) -> Expected {
+  if log.is_empty() { return Expected {} }
+
   passes = passes_in(log)
-  length = log.map(seen => seen.duration().micros()).sorted()[0]
-  volume = log.map(seen => seen.volume).sorted()[0]
+  length = (log + forgotten).map(seen => seen.duration().micros()).sorted()[0]
+  volume = (log + forgotten).map(seen => seen.volume).sorted()[0]
   forerunners = passes.filter_map(pass => forerunner(pass, passes))
 
   var expected = Expected {}, starts = List<Int>()
@@ -199,4 +207,47 @@ test "declaring a station changes no confirmed route, and nothing about a pair w
   }
 
   expect routes >= 20 and predicted >= 200
+}
+
+test "a station's patterns and predictions match the model as entries are forgotten" {
+  var rng = random.new(1), predicted = 0, capped = 0
+  options = Inference { steadiness: Steadiness { min_passes: 3 } }
+  for _ in 0..500 {
+    brief =
+      Contact("north", "sat", moment(-30 * hour), moment(-30 * hour + 1 + rng.below(hour)), 500)
+    whole = [brief] + drifting_log(edit rng, 6, 3)
+    var network = network_of(whole, [], ["north"])
+    for day in -2..2 {
+      until = moment((day * 96 + rng.below(96)) * quarter + rng.below(3))
+      _ = network.forget_ended_by(until)
+      log = whole.filter(seen => seen.end > until)
+      expect network.observed_contacts() == log
+
+      expected = model(log, [], options, whole.filter(seen => seen.end <= until))
+      expect network.patterns(options.steadiness) == expected.patterns
+      expect network.inferred_contacts(options) == expected.predictions
+      predicted += expected.predictions.size
+      if expected.predictions != model(log, [], options).predictions { capped += 1 }
+    }
+  }
+
+  expect predicted >= 1000 and capped >= 100
+}
+
+test "five days of log keep a station's series, and 26 keep its predictions" {
+  var rng = random.new(1), series = 0
+  for _ in 0..100 {
+    log = drifting_log(edit rng, 35, 1000)
+    last_end = log.map(seen => seen.end).sorted()[log.size - 1]
+    var network = network_of(log, [], ["north"])
+    (patterns, predictions) = (network.patterns(), network.inferred_contacts())
+
+    expect network.forget_ended_by(last_end - 26 * 24h) > 0
+    expect network.inferred_contacts() == predictions
+    expect network.forget_ended_by(last_end - 5 * 24h) > 0
+    expect network.patterns().map(one => one.last_start) == patterns.map(one => one.last_start)
+    series += patterns.size
+  }
+
+  expect series >= 50
 }
