@@ -7,6 +7,7 @@ trap 'rm -rf "$folder"' EXIT
 stet build bench/large.stet -o "$folder/large"
 stet build bench/shapes.stet -o "$folder/shapes"
 stet build bench/stations.stet -o "$folder/stations"
+stet build bench/forgetting.stet -o "$folder/forgetting"
 
 # Each run takes a second or two of CPU time at most, and would take minutes if its work were quadratic.
 ulimit -t 15
@@ -18,3 +19,4 @@ done
 
 "$folder/large"
 "$folder/stations"
+"$folder/forgetting"
