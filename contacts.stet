@@ -5,7 +5,7 @@ pub module
 
 must only panic explicitly
 
-import ./caps { Caps, tightened }
+import ./caps { Caps, tightened, worst_of }
 import ./contact { are_apart, are_in_start_order }
 import ./contact_csv { read_contacts }
 import ./contact_table { ContactTable }
@@ -220,27 +220,27 @@ pub spec fn Network.history_of(self, pair: Pair) -> [Contact] {
 
 // Every entry that was ever logged for a pair, whether or not it has been forgotten.
 spec fn Network.ever_logged(self, pair: Pair) -> [Contact] {
-  @forgotten_contacts().filter(seen => seen.pair == pair) + @history_of(pair)
+  @forgotten.of_pair(pair) + @history_of(pair)
 }
 
-// The smallest volume and the shortest duration that were ever logged for a pair, if any were.
-spec fn Network.worst_of(self, pair: Pair) -> Caps? {
-  claim (result is none) == @ever_logged(pair).is_empty()
-  claim if result is some(worst) { worst.are_worst_of(@ever_logged(pair)) }
-
-  volume = try @ever_logged(pair).map(seen => seen.volume).min()
-  duration = try @ever_logged(pair).map(seen => seen.end - seen.start).min()
-  Caps { volume, duration }
-}
-
-// The history is the pair's entries that are still in the log.
+// Returns the smallest volume and the shortest duration that were ever logged for a pair. The
+// history is its entries that are still in the log.
 fn Network.caps_of(self, pair: Pair, history: [Contact]) -> Caps? {
   proved require every seen in history { @history_of(pair).has(seen) }
   proved require every seen in @history_of(pair) { history.has(seen) }
-  claim result == @worst_of(pair)
+  claim result == worst_of(@ever_logged(pair))
 
   var worst = @forgotten.caps_of(pair)
-  for seen in history { worst = tightened(worst, seen) }
+  for at, seen in history {
+    invariant if worst is some(caps) {
+      caps.are_worst_of(@forgotten.of_pair(pair) + history[..at])
+    } else {
+      at == 0 and @forgotten.of_pair(pair).is_empty()
+    }
+
+    worst = tightened(worst, seen)
+  }
+
   worst
 }
 
@@ -249,7 +249,7 @@ fn Network.caps_of(self, pair: Pair, history: [Contact]) -> Caps? {
 pub spec fn Network.has_pattern(self, pattern: Pattern, steadiness: Steadiness) -> Bool {
   history = @history_of(pattern.pair)
   if @has_one_station(pattern.pair) {
-    @worst_of(pattern.pair) is some(worst) and any series: Series {
+    worst_of(@ever_logged(pattern.pair)) is some(worst) and any series: Series {
       series.is_live(history, worst.duration, steadiness)
         and pattern.period == series.run.period
         and pattern.passes == series.run.passes
@@ -327,7 +327,7 @@ fn Network.patterns_of(self, pair: Pair, steadiness: Steadiness) -> List<Pattern
 // Whether a pass of this pair is due to start at this time.
 pub spec fn Network.is_due(self, pair: Pair, start: Moment, options: Inference) -> Bool {
   if @has_one_station(pair) {
-    @worst_of(pair) is some(worst)
+    worst_of(@ever_logged(pair)) is some(worst)
       and is_on_daily_schedule(start, @history_of(pair), worst, options)
   } else {
     any pattern: Pattern {
@@ -341,7 +341,7 @@ pub spec fn Network.is_due(self, pair: Pair, start: Moment, options: Inference) 
 // Whether this is one of a pair's next passes, with nothing confirmed in its place.
 pub spec fn Network.predicts(self, predicted: Contact, options: Inference) -> Bool {
   @is_due(predicted.pair, predicted.start, options)
-    and @worst_of(predicted.pair) is some(worst)
+    and worst_of(@ever_logged(predicted.pair)) is some(worst)
     and is_worst_case(predicted, @history_of(predicted.pair), worst)
     and every promised in @confirmed_contacts() { not predicted.overlaps(promised) }
 }

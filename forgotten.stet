@@ -19,6 +19,10 @@ pub fn Forgotten.new() -> Forgotten {
 
 pub spec fn Forgotten.all(self) -> [Contact] { @entries }
 
+pub spec fn Forgotten.of_pair(self, pair: Pair) -> [Contact] {
+  @entries.filter(seen => seen.pair == pair)
+}
+
 pub fn Forgotten.add(edit self, seen: Contact) {
   claim @all() == (old self).all() + [seen]
 
@@ -28,9 +32,11 @@ pub fn Forgotten.add(edit self, seen: Contact) {
 
 // Returns none if no entry of the pair was forgotten.
 pub fn Forgotten.caps_of(self, pair: Pair) -> Caps? {
-  spec own = @all().filter(seen => seen.pair == pair)
-
-  claim if result is some(caps) { caps.are_worst_of(own) } else { own.is_empty() }
+  claim if result is some(caps) {
+    caps.are_worst_of(@of_pair(pair))
+  } else {
+    @of_pair(pair).is_empty()
+  }
 
   @by_pair.get(pair)
 }
