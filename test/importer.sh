@@ -1,6 +1,6 @@
 #!/bin/sh
 # Adds the package to a new program, to show that an importer can ban inferred contacts, and still
-# declare storing nodes and ground stations.
+# declare storing nodes and ground stations, and forget old log entries.
 set -e
 
 package=$PWD
@@ -24,6 +24,13 @@ fn storing_relay() -> Network {
   network.declare_storing("sat")
   network.declare_ground_station("a")
   network
+}
+
+fn forgets_one() -> Bool {
+  now = Moment.epoch()
+  var network = Network()
+  network.observe(Contact("a", "sat", now, now + 1m, 100))
+  network.forget_ended_by(now + 1m) == 1
 }
 
 fn main() {
@@ -52,6 +59,6 @@ printf '\nlimits src/main.stet\n  nobody may use other opt-outs\n' >> package.st
 plain='Network().route(bundle) is none and Network().patterns().is_empty()'
 stored='storing_relay().route(bundle) is not none and storing_relay().storing_nodes().size == 1'
 stations='storing_relay().ground_stations().size == 1'
-expect_allowed "$plain and $stored and $stations"
+expect_allowed "$plain and $stored and $stations and forgets_one()"
 expect_banned "$marked_route" route_with_inferred
 expect_banned "$marked_list" inferred_contacts
