@@ -45,9 +45,10 @@ With `route_with_inferred` in place of `route`, the bundle takes a predicted pas
 |-|-|
 | `observe(contact)`, `observe_csv(text)` | Logs passes that were seen, in any order. Make a contact with `Contact(a, b, start, end, bytes)`. |
 | `confirm(contact)`, `confirm_csv(text)` | Records contacts that an operator has confirmed. |
+| `forget_ended_by(moment)` | Forgets each log entry that ended at or before the moment, and returns how many. It never fails. |
 | `declare_storing(name)` | Declares that a node stores bundles. It fails if the name is empty. |
 | `declare_ground_station(name)` | Declares that a node is a ground station. It fails if the name is empty. |
-| `observed_contacts()`, `confirmed_contacts()`, `storing_nodes()`, `ground_stations()` | Lists what was added. |
+| `observed_contacts()`, `confirmed_contacts()`, `storing_nodes()`, `ground_stations()` | Lists what was added, and hasn't been forgotten. |
 | `patterns(steadiness)` | Lists the steady pairs and their periods. A pair with one ground station has a pattern for each daily series. |
 | `route(bundle)` | Returns the route over confirmed contacts that arrives soonest, or none. |
 | `inferred_contacts(inference)` | **Marked.** Lists the predicted passes, in time order. |
@@ -113,6 +114,21 @@ predictions that would overlap are both left out. NOTES.md has the exact rules.
 which then needs as many days again. A ban on the marked calls doesn't stop you declaring a station,
 and declaring one doesn't make it store.
 
+**Forgetting.** To keep just the last month, call `network.forget_ended_by(now - 30 * 24h)` from
+time to time. Confirmed contacts and declarations stay, and a ban on the marked calls doesn't stop
+it. Patterns then come from the entries that remain, so keep enough of each pair's log, counting
+back from its latest pass. With the default options, that's:
+
+| Pair | For predictions to go on | For them not to move |
+|-|-|-|
+| With no ground station, or two | 4 passes | 25 passes |
+| With exactly one | 5 days | 26 days |
+
+For a larger `min_passes`, keep at least that many passes, or 25 hours for each of them if the pair
+has one ground station. A pair with too few left has no predictions until more are logged.
+**Forgetting a poor pass doesn't lift its cap**: a pair keeps its smallest volume and shortest
+duration even when all its entries are gone. To start afresh, make a new `Network`.
+
 **Routes.** A contact works in both directions, at a rate of its volume over its duration. A bundle
 can wait at its source, but **a relay has to start sending before the contact that brought the
 bundle ends, unless you've declared that it stores**. After `network.declare_storing("sat")`, both
@@ -126,9 +142,12 @@ marked call works through the whole log again, which is about 25 ms of that, and
 `route_with_inferred` searches twice if the first route that it finds has a prediction. In a
 development build, such as `stet run` makes, loading takes about 40 s, and four times as long for
 twice as many. So use `stet build` for a large log, and keep the logs in your tests small.
+Forgetting all but a month of those passes takes about 20 ms. After that, a network holds only the
+remaining entries and one small record for each pair that lost any.
 
 ## What's proved
-These hold for any network, and for whatever options you pass.
+These hold for any network, and for whatever options you pass. Passes, runs and series are those of
+the entries that are still in the log.
 
 **Predictions**
 - For a pair with no ground station, or two, `patterns` lists the pair just if it's steady. A
@@ -140,9 +159,9 @@ These hold for any network, and for whatever options you pass.
   lapsed, and no other. Its run and its period are found in the same way, from its middles.
 - Such a pair is predicted only from those series. Each prediction is centred a whole number of
   periods, from 1 to `days_ahead`, after its series' latest middle, where no other would overlap it.
-- An inferred contact has just the smallest volume and the shortest duration logged for its pair,
-  and starts only once all of that pair's logged passes have ended. That holds in the list and in a
-  route.
+- An inferred contact has just the smallest volume and the shortest duration ever logged for its
+  pair, counting forgotten entries. It starts only once all of that pair's passes that are still in
+  the log have ended. That holds in the list and in a route.
 - `inferred_contacts` lists every pass that keeps those rules and doesn't overlap a confirmed
   contact of its pair, and nothing else. They're in time order, and no two of one pair overlap.
 
@@ -162,13 +181,17 @@ These hold for any network, and for whatever options you pass.
 - No route comes back to a storing node that it has left.
 
 **Calls**
-- `patterns`, `inferred_contacts`, `route` and `route_with_inferred` always end, and never panic.
+- `patterns`, `inferred_contacts`, `route`, `route_with_inferred` and `forget_ended_by` always end,
+  and never panic.
 - Adding contacts loses none, and observing never confirms one. A CSV text that fails adds nothing.
 - `storing_nodes` and `ground_stations` each list just the nodes that were declared so, once each,
   in the order they were first declared. Only an empty name is refused. Declaring changes no contact
   and nothing in the other list, and adding contacts changes no declaration.
 - Declaring a ground station changes nothing that `route` returns. Nor does it add, remove or change
   a pattern or a prediction of a pair without it.
+- Forgetting takes out of the log every entry that ended by the moment, and no other, and says how
+  many. The rest keep their order. If it says 0, it has changed nothing.
+- Forgetting changes no confirmed contact, no declaration and nothing that `route` returns.
 
 **Where the proofs stop.** They start from the contacts that a network holds, so they don't say that
 a CSV text was read correctly. They say nothing about time or memory, and a huge `passes_ahead` or
@@ -178,11 +201,15 @@ needs predictions has the fewest. Nor can they say that a predicted pass will ha
 ## What's only tested
 - That CSV rows are read correctly, that bad ones are refused, and that reading doesn't panic.
 - That the options' defaults are those in the table.
-- That `patterns` lists each pattern once, with pairs in the order they were first logged, and a
-  pair's series earliest latest pass first.
+- That `patterns` lists each pattern once, with pairs in the order of their first entries in the
+  log, and a pair's series earliest latest pass first.
 - That a bundle that's created at its destination gets a route with no hops.
 - That predictions keep up with a period that shrinks by 30 s over a year.
-- That an importer's ban refuses both marked calls, and allows storing nodes and ground stations.
+- That an importer's ban refuses both marked calls, and allows storing nodes, ground stations and
+  forgetting.
+- That the amounts of log in the table under Forgetting are enough.
+- That most of a year's log is forgotten in seconds, and that the marked calls then don't work
+  through what was forgotten. That its memory is given back was only measured by hand.
 - That a year of passes can be handled in seconds. So can a route of 50,000 hops, and 200,000 each
   of logged, confirmed and predicted contacts, with or without storing nodes. So can a year of 100
   ground stations, and one station's 200,000 passes, spread over a year or crowded into one day.

@@ -37,8 +37,9 @@ pub type Steadiness = periods.Steadiness
 pub type Pattern = periods.Pattern
 pub type Inference = inference.Inference
 
-// What's known of a network: the passes that were seen, the future contacts that an operator has
-// confirmed, the nodes that store bundles, and those that are ground stations.
+// What's known of a network: the passes that were seen, the caps of those that were forgotten, the
+// future contacts that an operator has confirmed, the nodes that store bundles, and those that are
+// ground stations.
 pub type Network {
   observed: ContactTable,
   forgotten: Forgotten,
@@ -260,9 +261,9 @@ pub spec fn Network.has_pattern(self, pattern: Pattern, steadiness: Steadiness) 
   }
 }
 
-// Returns the pairs whose passes repeat with a steady period, in the order they were first logged.
-// A pair with exactly one ground station has a pattern for each steady daily series that hasn't
-// lapsed, earliest latest pass first.
+// Returns the pairs whose passes repeat with a steady period, in the order of their first entries
+// in the log. A pair with exactly one ground station has a pattern for each steady daily series
+// that hasn't lapsed, earliest latest pass first.
 pub fn Network.patterns(self, steadiness: Steadiness = Steadiness {}) -> List<Pattern> {
   claim terminates
   claim never panics
