@@ -125,7 +125,8 @@ back from its latest pass. With the default options, that's:
 | With exactly one | 5 days | 26 days |
 
 For a larger `min_passes`, keep at least that many passes, or 25 hours for each of them if the pair
-has one ground station. A pair with too few left has no predictions until more are logged.
+has one ground station. A pair with too few left has no predictions until more are logged. With
+under 26 days, a series' period can change, so a series that had nearly lapsed may do so.
 **Forgetting a poor pass doesn't lift its cap**: a pair keeps its smallest volume and shortest
 duration even when all its entries are gone. To start afresh, make a new `Network`.
 
@@ -146,23 +147,28 @@ Forgetting all but a month of those passes takes about 20 ms. After that, a netw
 remaining entries and one small record for each pair that lost any.
 
 ## What's proved
-These hold for any network, and for whatever options you pass. Passes, runs and series are those of
-the entries that are still in the log.
+These hold for any network, and for whatever options you pass. Passes come from the entries that are
+still in the log, and a pair's entries that overlap or touch are one pass. A *steady run* is the
+longest stretch of evenly spaced passes that ends at the latest one.
 
-**Predictions**
-- For a pair with no ground station, or two, `patterns` lists the pair just if it's steady. A
-  pattern counts the passes of the longest steady run that ends at the pair's latest pass. Its
-  period is the mean of that run's latest 24 gaps, or of all of them if it has fewer.
-- Such a pair is predicted only if it's steady. Each prediction starts a whole number of periods,
-  from 1 to `passes_ahead`, after the start of the pair's last pass.
-- For a pair with exactly one ground station, `patterns` lists every steady series that hasn't
-  lapsed, and no other. Its run and its period are found in the same way, from its middles.
-- Such a pair is predicted only from those series. Each prediction is centred a whole number of
-  periods, from 1 to `days_ahead`, after its series' latest middle, where no other would overlap it.
-- An inferred contact has just the smallest volume and the shortest duration ever logged for its
-  pair, counting forgotten entries. It starts only once all of that pair's passes that are still in
-  the log have ended. That holds in the list and in a route.
-- `inferred_contacts` lists every pass that keeps those rules and doesn't overlap a confirmed
+**Predictions for a pair with no ground station, or two**
+- `patterns` lists the pair if it's steady, and not otherwise. The pattern counts the passes in its
+  steady run. Its period is the mean of that run's latest 24 gaps, or of all its gaps if fewer.
+- The pair is predicted only if it's steady. Each prediction starts a whole number of periods, from
+  1 to `passes_ahead`, after the start of the pair's last pass.
+
+**Predictions for a pair with exactly one ground station**
+- `patterns` lists every steady series that hasn't lapsed, and no other. A series' run and period
+  are found as above, but from the middles of its passes.
+- The pair is predicted only from those series. Each prediction is centred a whole number of
+  periods, from 1 to `days_ahead`, after its series' latest middle. Two that would overlap are both
+  left out.
+
+**All predictions**
+- A prediction's volume is the smallest, and its duration the shortest, of any entry that this
+  network has logged for the pair, even a forgotten one.
+- No prediction starts until all of its pair's passes that are still in the log have ended.
+- `inferred_contacts` lists every pass that keeps these rules and doesn't overlap a confirmed
   contact of its pair, and nothing else. They're in time order, and no two of one pair overlap.
 
 **Routes**
@@ -184,19 +190,27 @@ the entries that are still in the log.
 - `patterns`, `inferred_contacts`, `route`, `route_with_inferred` and `forget_ended_by` always end,
   and never panic.
 - Adding contacts loses none, and observing never confirms one. A CSV text that fails adds nothing.
-- `storing_nodes` and `ground_stations` each list just the nodes that were declared so, once each,
-  in the order they were first declared. Only an empty name is refused. Declaring changes no contact
-  and nothing in the other list, and adding contacts changes no declaration.
+- `storing_nodes` and `ground_stations` each list exactly the nodes that were declared so, once
+  each, in the order they were first declared. Only an empty name is refused.
+- A declaration changes no logged or confirmed contact, and no declaration of the other kind. Adding
+  contacts changes no declaration.
 - Declaring a ground station changes nothing that `route` returns. Nor does it add, remove or change
   a pattern or a prediction of a pair without it.
 - Forgetting takes out of the log every entry that ended by the moment, and no other, and says how
   many. The rest keep their order. If it says 0, it has changed nothing.
 - Forgetting changes no confirmed contact, no declaration and nothing that `route` returns.
 
-**Where the proofs stop.** They start from the contacts that a network holds, so they don't say that
-a CSV text was read correctly. They say nothing about time or memory, and a huge `passes_ahead` or
-`days_ahead` can use up both. They don't say that a route has the fewest hops, or that one which
-needs predictions has the fewest. Nor can they say that a predicted pass will happen.
+**Where the proofs stop**
+- The proofs start from the contacts that were read. That a CSV text is read correctly, with no row
+  missed, is only tested.
+- The smallest volume and shortest duration are those that this `Network` has logged. One that you
+  rebuild from `observed_contacts()`, as after a restart, knows nothing of the forgotten entries,
+  so its predictions may promise more.
+- Each route is judged alone, so two routes may need the same bytes of a contact.
+- A route may not have the fewest hops, or the fewest predictions if it needs any. It may even leave
+  a relay that doesn't store and come back over a longer contact, to wait there for a later one.
+- Nothing is proved of time or memory, and a huge `passes_ahead` or `days_ahead` can use up both.
+- No proof can say that a predicted pass will happen.
 
 ## What's only tested
 - That CSV rows are read correctly, that bad ones are refused, and that reading doesn't panic.
