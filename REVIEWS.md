@@ -1,7 +1,7 @@
 # Reviews
 
 ## 2027-01-07, at db1286e
-**No bug found in the code.** One piece of advice in README.md fails on a contrived log (8 below).
+**No bug found in the code.** One piece of advice in README.md failed on a contrived log (8 below).
 
 ### What I tried
 All of it went through callers that aren't committed.
@@ -55,7 +55,7 @@ Each follows the rules as they're written, but could hurt a user. The *base log*
    says. North is a station. Log 10 min at 10:00 on 1 to 6 January, then at 09:54, 09:48, 09:42 and
    09:36 on the 7th to the 10th, and a long pass at 06:31–09:31 on the 11th. There are three
    predictions, from 09:33:20 on the 11th. After forgetting at 09:31 on the 6th there are none, since
-   the series lapses by its new period. That's right by NOTES.md, so README.md should warn of it.
+   the series lapses by its new period. That's right by NOTES.md, and README.md now warns of it.
 9. **Two costs can surprise.** A `passes_ahead` of 100,000 for 40 pairs takes 540 MB. And in a
    development build, forgetting one day of a 233,600-entry year takes 35 s, as long as loading it,
    though forgetting all but a month takes 0.25 s.
