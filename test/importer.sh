@@ -2,14 +2,7 @@
 # Adds the package to a new program, to show that an importer can ban inferred contacts, and still
 # declare storing nodes and ground stations, and forget old log entries.
 set -e
-
-package=$PWD
-project=$(mktemp -d)
-trap 'rm -rf "$project"' EXIT
-cd "$project"
-mkdir src
-head -n 1 "$package/package.stet" > package.stet
-stet add "$package" dtn/contacts
+. test/support/project.sh
 
 # Builds a program that prints this expression.
 build() {
