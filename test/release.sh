@@ -9,3 +9,51 @@ import dtn/contacts { Network }
 
 fn main() { Console.print("{Network().inferred_contacts().size}") }
 END
+
+# Prints the example of README.md that has this number.
+example() {
+  awk -v wanted="$1" '/^```/ { is_inside = /stet/ && ++count == wanted; next } is_inside' \
+    "$package/README.md"
+}
+
+# Each example prints what the comments on its Console.print lines say.
+for number in $(seq "$(grep -c '^```stet' "$package/README.md")"); do
+  said=$(example "$number" | sed -n 's|.*Console.print.*  // ||p' | sed 's/, and then /\n/g')
+  example "$number" | expect_release "$said"
+done
+
+example 1 | sed 's/network.route(/network.route_with_inferred(/' |
+  expect_release 2027-01-07T06:20:30.000Z
+
+expect_release "1 1 1 1 0 0 true true 1" <<'END'
+import dtn/contacts { Bundle, Contact, Network }
+
+fn main() {
+  now = Moment.epoch()
+  header = "node_a,node_b,start,end,bytes"
+  var network = Network.new()
+  network.observe(Contact("a", "b", now, now + 1m, 100))
+  network.observe_csv(header)
+  network.confirm(Contact("a", "b", now, now + 1m, 100))
+  network.confirm_csv(header)
+  network.declare_storing("a")
+  network.declare_ground_station("b")
+
+  bundle = Bundle { source: "a", destination: "b", created: now, size: 1 }
+  answers = [
+    "{network.observed_contacts().size} {network.confirmed_contacts().size}",
+    "{network.storing_nodes().size} {network.ground_stations().size}",
+    "{network.patterns().size} {network.inferred_contacts().size}",
+    "{network.route(bundle) is not none} {network.route_with_inferred(bundle) is not none}",
+    "{network.forget_ended_by(now + 1m)}",
+  ]
+
+  Console.print(answers.join(" "))
+}
+END
+
+# That program has to make every call, even one that's added later.
+calls=$(sed -n 's/^pub \(restricted \)\{0,1\}fn Network\.\([a-z_]*\).*/\2/p' "$package/contacts.stet")
+for call in $calls; do
+  grep -q "\.$call(" src/main.stet || { echo "no released program calls $call"; exit 1; }
+done
