@@ -28,6 +28,7 @@ None.
     prediction of a pair without it.
 12. Forgetting takes out of the log every entry that ended by the moment I gave, and no other.
 13. Forgetting changes no confirmed contact, no declaration and no route over confirmed contacts.
+14. A program that uses the package as README.md shows can be released.
 
 ## Other rules
 - Node names are compared exactly. CSV cells and column names lose the spaces around them, but a

@@ -219,6 +219,7 @@ longest stretch of evenly spaced passes that ends at the latest one.
   log, and a pair's series earliest latest pass first.
 - That a bundle that's created at its destination gets a route with no hops.
 - That predictions keep up with a period that shrinks by 30 s over a year.
+- That an importer can release each example here, and a program that makes every call.
 - That an importer's ban refuses both marked calls, and allows storing nodes, ground stations and
   forgetting.
 - That the amounts of log in the table under Forgetting are enough.

@@ -1,5 +1,6 @@
 // Finds the period of a pair whose passes repeat.
 
+import ./caps { worst_of }
 import ./contact { Contact, Pair }
 
 // It takes two gaps, and so three passes, to show that a gap repeats.
@@ -45,12 +46,23 @@ pub spec fn are_rising(times: [Moment]) -> Bool {
   }
 }
 
+// Each of these times once, from first to last. `sorted` is ordinary code, which a proof's list may
+// be too long for, and an importer's release would then refuse every claim that rests on this.
+spec fn in_rising_order(times: [Moment]) -> [Moment] {
+  claim are_rising(result)
+  claim every time: Moment { result.has(time) == times.has(time) }
+
+  last = times.last() else return []
+  rest = in_rising_order(times[..times.size - 1])
+  rest.filter(time => time < last) + [last] + rest.filter(time => time > last)
+}
+
 // When each of the history's passes started, from first to last.
 pub spec fn logged_starts(history: [Contact]) -> [Moment] {
   claim are_rising(result)
   claim every time: Moment { result.has(time) == starts_a_pass(history, time) }
 
-  history.map(seen => seen.start).filter(time => starts_a_pass(history, time)).sorted().deduped()
+  in_rising_order(history.map(seen => seen.start).filter(time => starts_a_pass(history, time)))
 }
 
 // When each of the history's passes ended, from first to last.
@@ -58,7 +70,7 @@ pub spec fn logged_ends(history: [Contact]) -> [Moment] {
   claim are_rising(result)
   claim every time: Moment { result.has(time) == ends_a_pass(history, time) }
 
-  history.map(seen => seen.end).filter(time => ends_a_pass(history, time)).sorted().deduped()
+  in_rising_order(history.map(seen => seen.end).filter(time => ends_a_pass(history, time)))
 }
 
 // Whether there are at least `count` starts, and no gap between the last `count` of them is longer
@@ -152,8 +164,8 @@ proof fn mean_gap_is_longer_than_a_pass(history: [Contact], first: Int, last: In
     seen.end - seen.start < (starts[last] - starts[first]) / (last - first)
   }
 
-  if history.min_by(seen => seen.end - seen.start) is some(shortest) {
-    spec least = (shortest.end - shortest.start).micros() + 1
+  if worst_of(history) is some(worst) {
+    spec least = worst.duration.micros() + 1
     prove every i in 1..starts.size { (starts[i] - starts[i - 1]).micros() >= least } by {
       prove starts_a_pass(history, starts[i - 1]) and starts_a_pass(history, starts[i])
     }
