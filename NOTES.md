@@ -29,6 +29,8 @@ None.
 12. Forgetting takes out of the log every entry that ended by the moment I gave, and no other.
 13. Forgetting changes no confirmed contact, no declaration and no route over confirmed contacts.
 14. A program that uses the package as README.md shows can be released.
+15. A network that I rebuild from all that another lists gives the same patterns, predictions and
+    routes.
 
 ## Other rules
 - Node names are compared exactly. CSV cells and column names lose the spaces around them, but a
@@ -74,6 +76,10 @@ After forgetting:
   duration is also the one that centres a daily prediction, and so decides if a series has lapsed.
 - The moment isn't remembered. An entry that's logged later is kept however old it is, so a pass may
   then be predicted at or before the time of one that was forgotten.
+- A pair's record has the smallest volume and the shortest duration of its forgotten entries alone.
+  Pairs that get their first records in one call are listed by their first entries that it forgot.
+- A record that's given counts, and is listed, like a forgotten entry, even if its pair has no log.
+  It's refused as a contact would be, with the same errors.
 
 For a pair with exactly one ground station:
 - A pass's middle is halfway from its start to its end, rounded down to a microsecond.

@@ -46,6 +46,8 @@ With `route_with_inferred` in place of `route`, the bundle takes a predicted pas
 | `observe(contact)`, `observe_csv(text)` | Logs passes that were seen, in any order. Make a contact with `Contact(a, b, start, end, bytes)`. |
 | `confirm(contact)`, `confirm_csv(text)` | Records contacts that an operator has confirmed. |
 | `forget_ended_by(moment)` | Forgets each log entry that ended at or before the moment, and returns how many. It never fails. |
+| `cap_records()` | Lists a `CapRecord` for each pair that has had entries forgotten, with their smallest volume and shortest duration. Pairs come in the order they first got one. |
+| `add_cap_record(a, b, volume, duration)` | Gives a pair a record, which counts like a forgotten entry and never raises a cap. It refuses what `Contact` would. |
 | `declare_storing(name)` | Declares that a node stores bundles. It fails if the name is empty. |
 | `declare_ground_station(name)` | Declares that a node is a ground station. It fails if the name is empty. |
 | `observed_contacts()`, `confirmed_contacts()`, `storing_nodes()`, `ground_stations()` | Lists what was added, and hasn't been forgotten. |
@@ -128,7 +130,76 @@ For a larger `min_passes`, keep at least that many passes, or 25 hours for each 
 has one ground station. A pair with too few left has no predictions until more are logged. With
 under 26 days, a series' period can change, so a series that had nearly lapsed may do so.
 **Forgetting a poor pass doesn't lift its cap**: a pair keeps its smallest volume and shortest
-duration even when all its entries are gone. To start afresh, make a new `Network`.
+duration even when all its entries are gone, in the record that `cap_records` lists.
+
+**Saving and rebuilding.** To survive a restart, save all five lists, and give them to a new network
+in the order they were listed. It then has the same patterns, predictions and routes. **Without the
+records, its predictions may promise too much.** A ban on the marked calls stops none of this.
+
+```stet
+import dtn/contacts { Contact, Network, Node }
+import json { Json }
+
+data Entry { a: Text, b: Text, start: Moment, end: Moment, volume: Int }
+data Record { a: Text, b: Text, volume: Int, micros: Int }
+
+data Saved is Json {
+  observed: List<Entry>,
+  confirmed: List<Entry>,
+  records: List<Record>,
+  storing: List<Node>,
+  stations: List<Node>,
+}
+
+fn entry_for(contact: Contact) -> Entry {
+  Contact { pair, start, end, volume } = contact
+  Entry { a: pair.first, b: pair.second, start, end, volume }
+}
+
+fn Entry.contact(self) -> Contact { Contact(@a, @b, @start, @end, @volume) }
+
+fn save(network: Network) -> Text {
+  json.encode(Saved {
+    observed: network.observed_contacts().map(entry_for),
+    confirmed: network.confirmed_contacts().map(entry_for),
+    records: network.cap_records().map(record => Record {
+      a: record.pair.first,
+      b: record.pair.second,
+      volume: record.volume,
+      micros: record.duration.micros(),
+    }),
+    storing: network.storing_nodes(),
+    stations: network.ground_stations(),
+  })
+}
+
+fn rebuild(text: Str) -> Network {
+  saved = json.decode<Saved>(text)
+  var network = Network()
+  for entry in saved.observed { network.observe(entry.contact()) }
+  for entry in saved.confirmed { network.confirm(entry.contact()) }
+  for one in saved.records { network.add_cap_record(one.a, one.b, one.volume, one.micros * 1us) }
+  for node in saved.storing { network.declare_storing(node) }
+  for node in saved.stations { network.declare_ground_station(node) }
+  network
+}
+
+fn main() {
+  start = Moment.epoch()
+  var network = Network()
+  network.observe(Contact("north", "sat", start, start + 2m, 500_000))
+  for n in 1..=4 {
+    network.observe(Contact("north", "sat", start + 95m * n, start + 95m * n + 10m, 6_000_000))
+  }
+
+  _ = network.forget_ended_by(start + 2m)
+  restarted = rebuild(save(network))
+  Console.print("{restarted.inferred_contacts()[0].volume}")  // 500000
+}
+```
+
+**To drop a wrong entry, a wrong record or a cancelled contact, rebuild without it.** A wrong entry
+that was already forgotten lives on in its pair's record, so drop that, or give a corrected one.
 
 **Routes.** A contact works in both directions, at a rate of its volume over its duration. A bundle
 can wait at its source, but **a relay has to start sending before the contact that brought the
@@ -166,7 +237,7 @@ longest stretch of evenly spaced passes that ends at the latest one.
 
 **All predictions**
 - A prediction's volume is the smallest, and its duration the shortest, of any entry that this
-  network has logged for the pair, even a forgotten one.
+  network has logged for the pair, even a forgotten one, and of any record that it was given.
 - No prediction starts until all of its pair's passes that are still in the log have ended.
 - `inferred_contacts` lists every pass that keeps these rules and doesn't overlap a confirmed
   contact of its pair, and nothing else. They're in time order, and no two of one pair overlap.
@@ -199,13 +270,16 @@ longest stretch of evenly spaced passes that ends at the latest one.
 - Forgetting takes out of the log every entry that ended by the moment, and no other, and says how
   many. The rest keep their order. If it says 0, it has changed nothing.
 - Forgetting changes no confirmed contact, no declaration and nothing that `route` returns.
+- `cap_records` lists one record for each pair that has had an entry forgotten or a record given,
+  and no other. It has the smallest volume and the shortest duration among those.
+- Giving a record changes no logged or confirmed contact and no declaration. Only an empty name, the
+  same node twice, a negative volume or no length is refused, and that changes nothing.
 
 **Where the proofs stop**
 - The proofs start from the contacts that were read. That a CSV text is read correctly, with no row
   missed, is only tested.
-- The smallest volume and shortest duration are those that this `Network` has logged. One that you
-  rebuild from `observed_contacts()`, as after a restart, knows nothing of the forgotten entries,
-  so its predictions may promise more.
+- The smallest volume and shortest duration are those that this `Network` has logged or been given.
+  One that you rebuild without `cap_records()` knows nothing of the forgotten entries.
 - Each route is judged alone, so two routes may need the same bytes of a contact.
 - A route may not have the fewest hops, or the fewest predictions if it needs any. It may even leave
   a relay that doesn't store and come back over a longer contact, to wait there for a later one.
@@ -220,8 +294,10 @@ longest stretch of evenly spaced passes that ends at the latest one.
 - That a bundle that's created at its destination gets a route with no hops.
 - That predictions keep up with a period that shrinks by 30 s over a year.
 - That an importer can release each example here, and a program that makes every call.
-- That an importer's ban refuses both marked calls, and allows storing nodes, ground stations and
-  forgetting.
+- That an importer's ban refuses both marked calls, and allows storing nodes, ground stations,
+  forgetting and records.
+- That a rebuilt network gives the same patterns, predictions and routes, and that `cap_records`
+  lists pairs in the order they first got a record.
 - That the amounts of log in the table under Forgetting are enough.
 - That most of a year's log is forgotten in seconds, and that the marked calls then don't work
   through what was forgotten. That its memory is given back was only measured by hand.

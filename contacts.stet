@@ -25,6 +25,7 @@ pub type Node = contact.Node
 pub type Pair = contact.Pair
 pub type Contact = contact.Contact
 pub type ContactError = contact.ContactError
+pub type CapRecord = forgotten.CapRecord
 pub type ReadError = contact_csv.ReadError
 pub type BundleSize = hop.BundleSize
 pub type Bundle = hop.Bundle
@@ -47,7 +48,7 @@ pub type Network {
   storing: Set<Node>,
   stations: Set<Node>,
 }
-  claim every pub method except [forget_ended_by] {
+  claim every pub method except [forget_ended_by, add_cap_record] {
     @forgotten_contacts() == (old self).forgotten_contacts()
   }
 
@@ -67,7 +68,8 @@ pub fn Network.new() -> Network {
 
 pub fn Network.observed_contacts(self) -> [Contact] { @observed.all() }
 
-// Every entry that has been taken out of the log. A network doesn't store them.
+// Every entry that has been taken out of the log, and one that stands for each record that was
+// given. A network doesn't store them.
 pub spec fn Network.forgotten_contacts(self) -> [Contact] { @forgotten.all() }
 
 pub fn Network.confirmed_contacts(self) -> [Contact] { @confirmed.all() }
@@ -154,6 +156,45 @@ pub fn Network.forget_ended_by(edit self, moment: Moment) -> Size {
 
   @observed = kept
   count
+}
+
+// Returns a record for each pair that has had entries forgotten, or has been given one. Pairs come
+// in the order they first got a record.
+pub fn Network.cap_records(self) -> List<CapRecord> {
+  claim every record: CapRecord {
+    result.has(record)
+      == record.describes(@forgotten_contacts().filter(seen => seen.pair == record.pair))
+  }
+
+  claim every j in 0..result.size {
+    every i in 0..j { result[i].pair != result[j].pair }
+  }
+
+  @forgotten.records()
+}
+
+// Gives a pair a record, such as one that was saved before a restart. It counts as a forgotten
+// entry of that volume and duration, so it never raises a cap.
+pub fn Network.add_cap_record(edit self, a: Str, b: Str, volume: Int, duration: Duration)
+    fails ContactError {
+  claim fails == (a.is_empty() or b.is_empty() or a == b or volume < 0 or duration <= 0s)
+  claim if fails { identical(self, old self) }
+  claim if succeeds {
+    @forgotten_contacts().last() is some(given)
+      and @forgotten_contacts() == (old self).forgotten_contacts() + [given]
+      and given.pair.connects(a, b)
+      and given.volume == volume
+      and given.end - given.start == duration
+  }
+
+  claim @observed_contacts() == (old self).observed_contacts()
+  claim @confirmed_contacts() == (old self).confirmed_contacts()
+  claim @storing_nodes() == (old self).storing_nodes()
+  claim @ground_stations() == (old self).ground_stations()
+
+  // An entry's times are forgotten with it. From the first Moment, even the longest duration fits.
+  start = Moment.epoch() - (1 << 59) * 1us
+  @forgotten.add(Contact(a, b, start, start + duration, volume))
 }
 
 // Declares that a node stores bundles, in any amount and for any time. It needn't have any contacts

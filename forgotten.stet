@@ -2,7 +2,14 @@
 // ever, so its caps are kept, in the same space however many entries it had.
 
 import ./caps { Caps, tightened }
-import ./contact { Contact, Pair }
+import ./contact { Contact, Pair, Volume }
+
+// The smallest volume and the shortest duration among a pair's forgotten entries.
+pub data CapRecord { pair: Pair, volume: Volume, duration: Duration } where duration > 0s
+
+pub spec fn CapRecord.describes(self, entries: [Contact]) -> Bool {
+  Caps { volume: @volume, duration: @duration }.are_worst_of(entries)
+}
 
 // The entries are only there for claims to speak of, and take no memory.
 pub type Forgotten { by_pair: Map<Pair, Caps>, entries: ProofOnly<List<Contact>> }
@@ -39,4 +46,17 @@ pub fn Forgotten.caps_of(self, pair: Pair) -> Caps? {
   }
 
   @by_pair.get(pair)
+}
+
+// Returns a record for each pair, in the order they first had an entry forgotten.
+pub fn Forgotten.records(self) -> List<CapRecord> {
+  claim every record: CapRecord {
+    result.has(record) == record.describes(@of_pair(record.pair))
+  }
+
+  claim every j in 0..result.size {
+    every i in 0..j { result[i].pair != result[j].pair }
+  }
+
+  @by_pair.map((pair, caps) => CapRecord { pair, volume: caps.volume, duration: caps.duration })
 }

@@ -1,6 +1,6 @@
 #!/bin/sh
 # Adds the package to a new program, to show that an importer can ban inferred contacts, and still
-# declare storing nodes and ground stations, and forget old log entries.
+# declare storing nodes and ground stations, forget old log entries, and list and give records.
 set -e
 . test/support/project.sh
 
@@ -24,6 +24,12 @@ fn forgets_one() -> Bool {
   var network = Network()
   network.observe(Contact("a", "sat", now, now + 1m, 100))
   network.forget_ended_by(now + 1m) == 1
+}
+
+fn has_a_record() -> Bool {
+  var network = Network()
+  network.add_cap_record("a", "sat", 100, 1m)
+  network.cap_records().size == 1
 }
 
 fn main() {
@@ -52,6 +58,6 @@ printf '\nlimits src/main.stet\n  nobody may use other opt-outs\n' >> package.st
 plain='Network().route(bundle) is none and Network().patterns().is_empty()'
 stored='storing_relay().route(bundle) is not none and storing_relay().storing_nodes().size == 1'
 stations='storing_relay().ground_stations().size == 1'
-expect_allowed "$plain and $stored and $stations and forgets_one()"
+expect_allowed "$plain and $stored and $stations and forgets_one() and has_a_record()"
 expect_banned "$marked_route" route_with_inferred
 expect_banned "$marked_list" inferred_contacts

@@ -25,7 +25,7 @@ done
 example 1 | sed 's/network.route(/network.route_with_inferred(/' |
   expect_release 2027-01-07T06:20:30.000Z
 
-expect_release "1 1 1 1 0 0 true true 1" <<'END'
+expect_release "1 1 1 1 0 0 true true 1 1" <<'END'
 import dtn/contacts { Bundle, Contact, Network }
 
 fn main() {
@@ -36,6 +36,7 @@ fn main() {
   network.observe_csv(header)
   network.confirm(Contact("a", "b", now, now + 1m, 100))
   network.confirm_csv(header)
+  network.add_cap_record("a", "b", 50, 1m)
   network.declare_storing("a")
   network.declare_ground_station("b")
 
@@ -45,7 +46,7 @@ fn main() {
     "{network.storing_nodes().size} {network.ground_stations().size}",
     "{network.patterns().size} {network.inferred_contacts().size}",
     "{network.route(bundle) is not none} {network.route_with_inferred(bundle) is not none}",
-    "{network.forget_ended_by(now + 1m)}",
+    "{network.forget_ended_by(now + 1m)} {network.cap_records().size}",
   ]
 
   Console.print(answers.join(" "))

@@ -2,7 +2,7 @@
 // Unless a case says otherwise, a contact is between north and sat on 7 January 2027, lasts 10
 // minutes and has 6,000,000 bytes.
 
-import contacts { Bundle, Contact, Inference, Network, Steadiness }
+import contacts { Bundle, CapRecord, Contact, Inference, Network, Pair, Steadiness }
 import random
 import time
 
@@ -30,14 +30,87 @@ fn rebuilt(before: Network) -> Network {
   for promised in before.confirmed_contacts() { network.confirm(promised) }
   for node in before.storing_nodes() { network.declare_storing(node) }
   for node in before.ground_stations() { network.declare_ground_station(node) }
+  for CapRecord { pair, volume, duration } in before.cap_records() {
+    network.add_cap_record(pair.first, pair.second, volume, duration)
+  }
+
   network
+}
+
+fn record(node: Str, volume: Int, duration: Duration) -> CapRecord {
+  CapRecord { pair: Pair(node, "sat"), volume, duration }
 }
 
 test "a forgotten pass still caps predictions after a restart" {
   var network = Network()
   for seen in orbits(1, at("22:25", 6), 2m, 500_000) + base_log() { network.observe(seen) }
+  expect network.cap_records().is_empty()
   expect network.forget_ended_by(at("00:00")) == 1
+  expect network.cap_records() == [record("north", 500_000, 2m)]
   expect rebuilt(network).inferred_contacts() == orbits(48, at("09:30"), 2m, 500_000)
+}
+
+// Returns the base log with a record of 500,000 bytes in 2 minutes, given after this many entries.
+fn capped_network(logged_first: Size = 0) -> Network {
+  var network = Network()
+  for seen in base_log()[..logged_first] { network.observe(seen) }
+  network.add_cap_record("north", "sat", 500_000, 2m)
+  for seen in base_log()[logged_first..] { network.observe(seen) }
+  network
+}
+
+test "a record caps predictions whenever it's given, and adds nothing to the log" {
+  network = capped_network(each(0, 3, 6))
+  expect network.inferred_contacts() == orbits(48, at("09:30"), 2m, 500_000)
+  expect network.observed_contacts() == base_log()
+  expect network.cap_records() == [record("north", 500_000, 2m)]
+}
+
+test "a second record can only lower a cap, and its pair keeps its place" {
+  var network = capped_network()
+  network.add_cap_record("south", "sat", 0, 1m)
+  network.add_cap_record("sat", "north", 400_000, 5m)
+  expect network.cap_records() == [record("north", 400_000, 2m), record("south", 0, 1m)]
+  expect network.inferred_contacts() == orbits(48, at("09:30"), 2m, 400_000)
+  expect network.patterns().map(one => one.pair) == [Pair("north", "sat")]
+}
+
+test "a record that's better than the log raises no cap, however large it is" {
+  (most, longest) = (Int.max_value(), Duration.from_ms(1 << 62))
+  var network = Network()
+  for seen in base_log() { network.observe(seen) }
+  network.add_cap_record("north", "sat", most, longest)
+  expect network.cap_records() == [record("north", most, longest)]
+  expect network.inferred_contacts() == orbits(48, at("09:30"))
+}
+
+test "a record is refused as a contact would be, and then changes nothing" {
+  var network = capped_network()
+  expect network.add_cap_record("north", "north", 1, 1s) fails :same_node
+  expect network.add_cap_record("", "sat", 1, 1s) fails :unnamed_node
+  expect network.add_cap_record("sat", "", 1, 1s) fails :unnamed_node
+  expect network.add_cap_record(each("north", "south"), "sat", -1, 1s) fails :negative_volume
+  expect network.add_cap_record("south", "sat", 1, each(0s, -1us)) fails :no_duration
+  expect network.cap_records() == capped_network().cap_records()
+  expect network.inferred_contacts() == capped_network().inferred_contacts()
+}
+
+test "pairs are listed in the order they first got a record, whether given or by forgetting" {
+  var network = Network()
+  for (node, clock) in [("west", "05:00"), ("south", "02:00"), ("east", "01:00")] {
+    network.observe(Contact(node, "sat", at(clock), at(clock) + 10m, 100))
+  }
+
+  expect network.forget_ended_by(at("03:00")) == 2
+  network.add_cap_record("north", "sat", 7, 1m)
+  network.add_cap_record("east", "sat", 7, 1h)
+  expect network.forget_ended_by(at("06:00")) == 1
+  expect network.cap_records() == [
+    record("south", 100, 10m),
+    record("east", 7, 10m),
+    record("north", 7, 1m),
+    record("west", 100, 10m),
+  ]
 }
 
 const nodes: List<Text> = ["north", "sat", "south"]
@@ -58,6 +131,7 @@ fn change(edit network: Network, edit rng: random.Rng, today: Moment) {
     1 => network.declare_ground_station(a)
     2..=4 => network.confirm(Contact { ..contact, end: contact.end + 24h })
     5..=6 => _ = network.forget_ended_by(today - 24h * (2 + rng.below(4)))
+    7 => network.add_cap_record(a, b, contact.volume, contact.duration())
     else => network.observe(contact)
   }
 }
@@ -76,6 +150,7 @@ test "a network that's rebuilt every day answers as one that never stopped" {
       }
 
       restarted = rebuilt(restarted)
+      expect restarted.cap_records() == running.cap_records()
       expect restarted.patterns(options.steadiness) == running.patterns(options.steadiness)
       expect restarted.inferred_contacts(options) == running.inferred_contacts(options)
 
