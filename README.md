@@ -274,6 +274,9 @@ longest stretch of evenly spaced passes that ends at the latest one.
   and no other. It has the smallest volume and the shortest duration among those.
 - Giving a record changes no logged or confirmed contact and no declaration. Only an empty name, the
   same node twice, a negative volume or no length is refused, and that changes nothing.
+- Two networks that list the same entries, records, confirmed contacts and ground stations have the
+  same patterns and predictions. That a rebuild gives those lists, and answers in the same order
+  and with the same routes, is only tested.
 
 **Where the proofs stop**
 - The proofs start from the contacts that were read. That a CSV text is read correctly, with no row
