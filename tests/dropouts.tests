@@ -2,6 +2,7 @@
 // otherwise, a contact is between north and sat on 7 January 2027, and has 6,000,000 bytes.
 
 import contacts { Bundle, Contact, Network }
+import random
 import time
 
 fn at(clock: Str, day: Int = 7) -> Moment {
@@ -35,4 +36,38 @@ test "a pass with regular dropouts isn't taken for a fast orbit" {
   expect network.inferred_contacts()
     == List.filled_by(48, n => entry(at("11:05") + 95m * n, 119s, 1_190_000))
   expect network.route_with_inferred(bundle())?.arrival == at("11:05") + 30s
+}
+
+// Returns a pass as several entries, with dropouts between them that are no longer than this. Some
+// are exactly that long, and some pieces have another entry inside them.
+fn with_dropouts(pass: Contact, longest: Duration, edit rng: random.Rng) -> List<Contact> {
+  var entries = List<Contact>(), start = pass.start
+  for _ in 0..rng.below(6) {
+    end = start + 1s * (1 + rng.below(60))
+    entries.push(Contact { ..pass, start, end })
+    if rng.below(4) == 0 { entries.push(entry(start + 1ms, 1ms)) }
+    start = end + if rng.below(3) == 0 { longest } else { 1us * rng.below(longest.micros() + 1) }
+  }
+
+  entries + [Contact { ..pass, start }]
+}
+
+test "dropouts change no pattern, of a pair or of a station's series" {
+  var rng = random.new(1)
+  for _ in 0..300 {
+    is_daily = rng.below(2) == 0
+    period = if is_daily { 23h + 54m } else { 95m }
+    whole = List.filled_by(4 + rng.below(4), n => entry(at("00:00") + period * n))
+    var pieces = List<Contact>()
+    for pass in whole { pieces += with_dropouts(pass, 10s, edit rng) }
+    rng.shuffle(edit pieces)
+
+    var unbroken = network_of(whole), broken = network_of(pieces)
+    if is_daily {
+      unbroken.declare_ground_station("north")
+      broken.declare_ground_station("north")
+    }
+
+    expect broken.patterns() == unbroken.patterns() and broken.patterns().size == 1
+  }
 }
