@@ -31,6 +31,7 @@ None.
 14. A program that uses the package as README.md shows can be released.
 15. A network that I rebuild from all that another lists gives the same patterns, predictions and
     routes.
+16. No dropout that's within my option splits a pass.
 
 ## Other rules
 - Node names are compared exactly. CSV cells and column names lose the spaces around them, but a
@@ -39,8 +40,10 @@ None.
 - A contact runs up to, but not including, its end. One with no length, a negative volume, an
   unnamed node or the same node twice is refused.
 - A logged pass that moved 0 bytes counts, so from then on its pair's predictions carry nothing.
-- Log entries of a pair that overlap or touch are one pass when finding the period, as when both
-  nodes log it. Each entry still counts by itself for the smallest volume and shortest duration.
+- An entry that starts no more than `longest_dropout` after its pair's pass so far has ended is part
+  of that pass. So entries that overlap or touch always are, as when both nodes log one. A pass runs
+  from its first entry's start to its entries' last end, dropouts and all. Each entry still counts
+  by itself for the smallest volume and shortest duration, and for forgetting.
 - A pair's steady run is the longest one that ends at its latest pass. So a missed or extra pass
   stops the pair's predictions until a new run is long enough. A pair with exactly one ground
   station has daily series instead, whose rules are below.

@@ -73,9 +73,16 @@ can be left out.
 |-|-|-|
 | `Steadiness.min_passes` | 4 | How many of the latest passes have to be evenly spaced. It's at least 3. |
 | `Steadiness.tolerance_percent` | 2 | How much longer their longest gap may be than their shortest. |
+| `Steadiness.longest_dropout` | 10 s | The longest break in the log that's still inside one pass. It can't be negative. |
 | `Inference.steadiness` | the above | Which pairs are predicted. |
 | `Inference.passes_ahead` | 48 | How many periods after its last logged pass a pair is predicted for. It has no limit, and memory grows with it. |
 | `Inference.days_ahead` | 3 | The same for each daily series, in place of `passes_ahead`, if a pair has exactly one ground station. It may be 0. |
+
+**Dropouts.** An entry that starts no more than `longest_dropout` after its pair's pass so far has
+ended is part of that pass, for daily series too. That's the whole rule, so **a longer break still
+splits a pass**, which stops its pair's predictions or, if the breaks are regular, gives a false
+period. And real passes that are no further apart than the option are taken for one. Each entry
+still counts by itself for the caps and for forgetting, so a short piece shortens every prediction.
 
 **Ground stations.** A station sees a low satellite for a few orbits and then not for hours, so its
 passes have no single period. Declare it, and they're predicted from one day to the next:
@@ -219,8 +226,9 @@ remaining entries and one small record for each pair that lost any.
 
 ## What's proved
 These hold for any network, and for whatever options you pass. Passes come from the entries that are
-still in the log, and a pair's entries that overlap or touch are one pass. A *steady run* is the
-longest stretch of evenly spaced passes that ends at the latest one.
+still in the log. A pair's entries are one pass just if they overlap, or are joined by breaks of no
+more than `longest_dropout`. A *steady run* is the longest stretch of evenly spaced passes that ends
+at the latest one.
 
 **Predictions for a pair with no ground station, or two**
 - `patterns` lists the pair if it's steady, and not otherwise. The pattern counts the passes in its

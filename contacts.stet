@@ -34,6 +34,7 @@ pub type Hop = hop.Hop
 pub type Route = routing.Route
 pub type PassCount = periods.PassCount
 pub type Percent = periods.Percent
+pub type Dropout = periods.Dropout
 pub type Steadiness = periods.Steadiness
 pub type Pattern = periods.Pattern
 pub type Inference = inference.Inference
@@ -286,6 +287,10 @@ fn Network.caps_of(self, pair: Pair, history: [Contact]) -> Caps? {
   worst
 }
 
+pub spec fn Network.is_steady_pair(self, pair: Pair, steadiness: Steadiness) -> Bool {
+  is_steady(logged_starts(@history_of(pair), steadiness.longest_dropout), steadiness)
+}
+
 // Whether the log shows that the pattern's pair is steady, with just this period. If the pair has
 // exactly one ground station, it's one of its series that has to be steady, and not have lapsed.
 pub spec fn Network.has_pattern(self, pattern: Pattern, steadiness: Steadiness) -> Bool {
@@ -298,7 +303,7 @@ pub spec fn Network.has_pattern(self, pattern: Pattern, steadiness: Steadiness) 
         and pattern.last_start == series.last_start
     }
   } else {
-    pattern.describes(logged_starts(history), steadiness)
+    pattern.describes(logged_starts(history, steadiness.longest_dropout), steadiness)
   }
 }
 
@@ -311,8 +316,7 @@ pub fn Network.patterns(self, steadiness: Steadiness = Steadiness {}) -> List<Pa
   claim every pattern: Pattern { result.has(pattern) == @has_pattern(pattern, steadiness) }
   claim every pair: Pair {
     if not @has_one_station(pair) {
-      is_steady(logged_starts(@history_of(pair)), steadiness)
-        == any pattern in result { pattern.pair == pair }
+      @is_steady_pair(pair, steadiness) == any pattern in result { pattern.pair == pair }
     }
   }
 
@@ -324,7 +328,7 @@ pub fn Network.patterns(self, steadiness: Steadiness = Steadiness {}) -> List<Pa
     }
 
     invariant every done in pairs[..at] {
-      if not @has_one_station(done) and is_steady(logged_starts(@history_of(done)), steadiness) {
+      if not @has_one_station(done) and @is_steady_pair(done, steadiness) {
         any pattern in found { pattern.pair == done }
       }
     }
@@ -333,7 +337,7 @@ pub fn Network.patterns(self, steadiness: Steadiness = Steadiness {}) -> List<Pa
   }
 
   prove every pair: Pair {
-    if logged_starts(@history_of(pair)).size > 0 { pairs.has(pair) }
+    if logged_starts(@history_of(pair), steadiness.longest_dropout).size > 0 { pairs.has(pair) }
   }
 
   found
@@ -344,12 +348,10 @@ fn Network.patterns_of(self, pair: Pair, steadiness: Steadiness) -> List<Pattern
     result.has(pattern) == (pattern.pair == pair and @has_pattern(pattern, steadiness))
   }
 
-  claim if not @has_one_station(pair) {
-    (result.size > 0) == is_steady(logged_starts(@history_of(pair)), steadiness)
-  }
+  claim if not @has_one_station(pair) { (result.size > 0) == @is_steady_pair(pair, steadiness) }
 
   history = @observed.of_pair(pair)
-  proof same_entries_same_passes(history, @history_of(pair))
+  proof same_entries_same_passes(history, @history_of(pair), steadiness.longest_dropout)
   if @is_daily(pair) {
     worst = @caps_of(pair, history) else return []
     proof same_entries_same_series(history, @history_of(pair), worst.duration, steadiness)
@@ -446,7 +448,7 @@ fn Network.infer_pair(self, pair: Pair, options: Inference) -> List<Contact> {
 
   history = @observed.of_pair(pair)
   worst = @caps_of(pair, history) else return []
-  proof same_entries_same_passes(history, @history_of(pair))
+  proof same_entries_same_passes(history, @history_of(pair), options.steadiness.longest_dropout)
   prove every predicted: Contact {
     is_worst_case(predicted, history, worst) == is_worst_case(predicted, @history_of(pair), worst)
   }

@@ -6,10 +6,16 @@ import ./contact { Contact, Pair }
 // It takes two gaps, and so three passes, to show that a gap repeats.
 pub type PassCount = Int where it >= 3
 pub type Percent = Int where 0 <= it <= 100
+pub type Dropout = Duration where it >= 0s
 
 // A pair is steady if its latest min_passes passes have nearly equal gaps between their starts:
-// the longest gap may be longer than the shortest by at most tolerance_percent.
-pub data Steadiness { min_passes: PassCount = 4, tolerance_percent: Percent = 2 }
+// the longest gap may be longer than the shortest by at most tolerance_percent. An entry that
+// starts no more than longest_dropout after its pair's pass so far has ended is part of that pass.
+pub data Steadiness {
+  min_passes: PassCount = 4,
+  tolerance_percent: Percent = 2,
+  longest_dropout: Dropout = 10s,
+}
 
 // Low orbits decay, and a mean over more gaps than this would lag behind.
 const recent_gaps = 24
@@ -18,7 +24,7 @@ const recent_gaps = 24
 // 24 gaps, or of all its gaps if it has fewer.
 pub data Pattern { pair: Pair, period: Duration, passes: Int, last_start: Moment }
 
-// One log entry, or several that overlap or touch.
+// One log entry, or several that overlap or have only dropouts between them.
 pub data Pass { start: Moment, end: Moment } where start < end
 
 // Halfway from the start to the end, rounded down to a microsecond.
@@ -28,16 +34,16 @@ pub fn Pass.middle(self) -> Moment { @start + (@end - @start) / 2 }
 pub data Run { passes: Int, period: Duration }
 
 // Whether a pass of the history's pair starts at this time. An entry that starts during an earlier
-// one, or just as it ends, belongs to that one's pass.
-spec fn starts_a_pass(history: [Contact], time: Moment) -> Bool {
+// one, or within the longest dropout of its end, belongs to that one's pass.
+spec fn starts_a_pass(history: [Contact], longest_dropout: Dropout, time: Moment) -> Bool {
   (any seen in history { seen.start == time })
-    and not any seen in history { seen.start < time <= seen.end }
+    and not any seen in history { seen.start < time and time - seen.end <= longest_dropout }
 }
 
 // Whether a pass of the history's pair ends at this time, with no entry to carry it on.
-spec fn ends_a_pass(history: [Contact], time: Moment) -> Bool {
+spec fn ends_a_pass(history: [Contact], longest_dropout: Dropout, time: Moment) -> Bool {
   (any seen in history { seen.end == time })
-    and not any seen in history { seen.start <= time < seen.end }
+    and not any seen in history { time < seen.end and seen.start - time <= longest_dropout }
 }
 
 pub spec fn are_rising(times: [Moment]) -> Bool {
@@ -58,19 +64,27 @@ spec fn in_rising_order(times: [Moment]) -> [Moment] {
 }
 
 // When each of the history's passes started, from first to last.
-pub spec fn logged_starts(history: [Contact]) -> [Moment] {
+pub spec fn logged_starts(history: [Contact], longest_dropout: Dropout) -> [Moment] {
   claim are_rising(result)
-  claim every time: Moment { result.has(time) == starts_a_pass(history, time) }
+  claim every time: Moment {
+    result.has(time) == starts_a_pass(history, longest_dropout, time)
+  }
 
-  in_rising_order(history.map(seen => seen.start).filter(time => starts_a_pass(history, time)))
+  in_rising_order(
+    history.map(seen => seen.start).filter(time => starts_a_pass(history, longest_dropout, time))
+  )
 }
 
 // When each of the history's passes ended, from first to last.
-pub spec fn logged_ends(history: [Contact]) -> [Moment] {
+pub spec fn logged_ends(history: [Contact], longest_dropout: Dropout) -> [Moment] {
   claim are_rising(result)
-  claim every time: Moment { result.has(time) == ends_a_pass(history, time) }
+  claim every time: Moment {
+    result.has(time) == ends_a_pass(history, longest_dropout, time)
+  }
 
-  in_rising_order(history.map(seen => seen.end).filter(time => ends_a_pass(history, time)))
+  in_rising_order(
+    history.map(seen => seen.end).filter(time => ends_a_pass(history, longest_dropout, time))
+  )
 }
 
 // Whether there are at least `count` starts, and no gap between the last `count` of them is longer
@@ -107,13 +121,15 @@ pub spec fn Pattern.describes(self, starts: [Moment], steadiness: Steadiness) ->
 // The history is one pair's contacts, in any order. Only the run that reaches the latest pass
 // counts, since a period that has been broken says nothing about what comes next.
 pub fn find_pattern(history: [Contact], steadiness: Steadiness) -> Pattern? {
-  claim (result is not none) == is_steady(logged_starts(history), steadiness)
+  spec logged = logged_starts(history, steadiness.longest_dropout)
+
+  claim (result is not none) == is_steady(logged, steadiness)
   claim if result is some(pattern) {
-    pattern.pair == history[0].pair and pattern.describes(logged_starts(history), steadiness)
+    pattern.pair == history[0].pair and pattern.describes(logged, steadiness)
   }
 
   claim every other: Pattern {
-    if other.describes(logged_starts(history), steadiness) {
+    if other.describes(logged, steadiness) {
       result is some(pattern)
         and pattern.period == other.period
         and pattern.passes == other.passes
@@ -127,10 +143,11 @@ pub fn find_pattern(history: [Contact], steadiness: Steadiness) -> Pattern? {
   }
 
   pair = (try history.first()).pair
-  starts = merge_entries(history).map(pass => pass.start)
+  starts = merge_entries(history, steadiness.longest_dropout).map(pass => pass.start)
   Run { passes, period } = try find_run(starts, steadiness)
   proof mean_gap_is_longer_than_a_pass(
     history,
+    steadiness.longest_dropout,
     starts.size - 1 - min(passes - 1, recent_gaps),
     starts.size - 1,
   )
@@ -155,8 +172,13 @@ pub fn find_run(times: [Moment], steadiness: Steadiness) -> Run? {
   Run { passes: run.size, period: (run[run.size - 1] - run[run.size - 1 - gaps]) / gaps }
 }
 
-proof fn mean_gap_is_longer_than_a_pass(history: [Contact], first: Int, last: Int) {
-  spec starts = logged_starts(history)
+proof fn mean_gap_is_longer_than_a_pass(
+  history: [Contact],
+  longest_dropout: Dropout,
+  first: Int,
+  last: Int,
+) {
+  spec starts = logged_starts(history, longest_dropout)
 
   require 0 <= first < last < starts.size
 
@@ -167,90 +189,109 @@ proof fn mean_gap_is_longer_than_a_pass(history: [Contact], first: Int, last: In
   if worst_of(history) is some(worst) {
     spec least = worst.duration.micros() + 1
     prove every i in 1..starts.size { (starts[i] - starts[i - 1]).micros() >= least } by {
-      prove starts_a_pass(history, starts[i - 1]) and starts_a_pass(history, starts[i])
+      prove starts_a_pass(history, longest_dropout, starts[i - 1])
+        and starts_a_pass(history, longest_dropout, starts[i])
     }
 
     prove every i in first..last + 1 { (starts[i] - starts[first]).micros() >= (i - first) * least }
   }
 }
 
-// Returns the passes in order. Entries that overlap or touch are one pass, as when both nodes log
-// it.
-pub fn merge_entries(history: [Contact]) -> List<Pass> {
-  claim result.map(pass => pass.start) == logged_starts(history)
-  claim result.map(pass => pass.end) == logged_ends(history)
-  claim are_separate(result)
+// Returns the passes in order. Entries that overlap are one pass, as when both nodes log it. So are
+// those with no more than a dropout between them.
+pub fn merge_entries(history: [Contact], longest_dropout: Dropout) -> List<Pass> {
+  claim result.map(pass => pass.start) == logged_starts(history, longest_dropout)
+  claim result.map(pass => pass.end) == logged_ends(history, longest_dropout)
   claim every seen in history { result.last() is some(latest) and seen.end <= latest.end }
+
+  // No dropout splits a pass: each entry is inside one, and any two are further apart than that.
+  claim every seen in history {
+    any pass in result { pass.start <= seen.start and seen.end <= pass.end }
+  }
+
+  claim are_separate(result, longest_dropout)
 
   spans = history.map(seen => (seen.start, seen.end)).sorted()
   var passes = List<Pass>()
   for at, (start, end) in spans {
     invariant passes.is_empty() == (at == 0)
-    invariant are_separate(passes)
+    invariant are_separate(passes, longest_dropout)
     invariant if passes.last() is some(latest) {
       (every i in 0..at { spans[i].1 <= latest.end })
         and any i in 0..at { spans[i].1 == latest.end }
     }
 
-    invariant every pass in passes {
-      starts_a_pass(history, pass.start) and any i in 0..at { spans[i].0 == pass.start }
+    invariant every i in 0..at {
+      any pass in passes { pass.start <= spans[i].0 and spans[i].1 <= pass.end }
     }
 
-    invariant every i in 0..passes.size - 1 { ends_a_pass(history, passes[i].end) }
+    invariant every pass in passes {
+      starts_a_pass(history, longest_dropout, pass.start)
+        and any i in 0..at { spans[i].0 == pass.start }
+    }
+
+    invariant every i in 0..passes.size - 1 { ends_a_pass(history, longest_dropout, passes[i].end) }
     invariant every i in 0..at {
-      if starts_a_pass(history, spans[i].0) {
+      if starts_a_pass(history, longest_dropout, spans[i].0) {
         any pass in passes { pass.start == spans[i].0 }
       }
     }
 
     invariant every i in 0..at {
-      if ends_a_pass(history, spans[i].1) {
+      if ends_a_pass(history, longest_dropout, spans[i].1) {
         any pass in passes { pass.end == spans[i].1 }
       }
     }
 
-    if edit passes.last() is some(latest) and start <= latest.end {
+    if edit passes.last() is some(latest) and start - latest.end <= longest_dropout {
       latest.end = max(latest.end, end)
     } else {
       passes.push(Pass { start, end })
     }
   }
 
-  proof only_one_list_of_starts(passes.map(pass => pass.start), history)
-  proof only_one_list_of_ends(passes.map(pass => pass.end), history)
+  proof only_one_list_of_starts(passes.map(pass => pass.start), history, longest_dropout)
+  proof only_one_list_of_ends(passes.map(pass => pass.end), history, longest_dropout)
   passes
 }
 
-spec fn are_separate(passes: [Pass]) -> Bool {
+spec fn are_separate(passes: [Pass], longest_dropout: Dropout) -> Bool {
   every j in 0..passes.size {
-    every i in 0..j { passes[i].end < passes[j].start }
+    every i in 0..j { passes[j].start - passes[i].end > longest_dropout }
   }
 }
 
-proof fn only_one_list_of_starts(starts: [Moment], history: [Contact]) {
+proof fn only_one_list_of_starts(starts: [Moment], history: [Contact], longest_dropout: Dropout) {
   require are_rising(starts)
-  require every time: Moment { starts.has(time) == starts_a_pass(history, time) }
-  claim starts == logged_starts(history)
+  require every time: Moment {
+    starts.has(time) == starts_a_pass(history, longest_dropout, time)
+  }
 
-  same_members_sorted(starts, logged_starts(history), (a, b) => a < b)
+  claim starts == logged_starts(history, longest_dropout)
+
+  same_members_sorted(starts, logged_starts(history, longest_dropout), (a, b) => a < b)
 }
 
-proof fn only_one_list_of_ends(ends: [Moment], history: [Contact]) {
+proof fn only_one_list_of_ends(ends: [Moment], history: [Contact], longest_dropout: Dropout) {
   require are_rising(ends)
-  require every time: Moment { ends.has(time) == ends_a_pass(history, time) }
-  claim ends == logged_ends(history)
+  require every time: Moment {
+    ends.has(time) == ends_a_pass(history, longest_dropout, time)
+  }
 
-  same_members_sorted(ends, logged_ends(history), (a, b) => a < b)
+  claim ends == logged_ends(history, longest_dropout)
+
+  same_members_sorted(ends, logged_ends(history, longest_dropout), (a, b) => a < b)
 }
 
 // The order of a history doesn't matter, and nor do repeats.
-pub proof fn same_entries_same_passes(one: [Contact], other: [Contact]) {
+pub proof fn same_entries_same_passes(one: [Contact], other: [Contact], longest_dropout: Dropout) {
   require every seen in one { other.has(seen) }
   require every seen in other { one.has(seen) }
-  claim logged_starts(one) == logged_starts(other) and logged_ends(one) == logged_ends(other)
+  claim logged_starts(one, longest_dropout) == logged_starts(other, longest_dropout)
+    and logged_ends(one, longest_dropout) == logged_ends(other, longest_dropout)
 
-  only_one_list_of_starts(logged_starts(one), other)
-  only_one_list_of_ends(logged_ends(one), other)
+  only_one_list_of_starts(logged_starts(one, longest_dropout), other, longest_dropout)
+  only_one_list_of_ends(logged_ends(one, longest_dropout), other, longest_dropout)
 }
 
 fn latest_steady_run(starts: [Moment], tolerance_percent: Percent) -> [Moment] {

@@ -70,12 +70,24 @@ test "entries that overlap or touch are one pass" {
   expect period_of([0, 0, 1000, 1000, 2000, 2000]) is none
 
   covered = passes_at([200, 400, 600, 800]) + [pass("ground", "sat", 0, 1000)]
-  expect merge_entries(covered) == [Pass { start: at(0), end: at(1000) }]
+  expect merge_entries(covered, each(0s, 10s)) == [Pass { start: at(0), end: at(1000) }]
 }
 
 test "a pass ends with the last of its entries" {
-  expect merge_entries(passes_at([201, 100, 0, 250]))
+  expect merge_entries(passes_at([201, 100, 0, 250]), 0s)
     == [Pass { start: at(0), end: at(200) }, Pass { start: at(201), end: at(350) }]
+}
+
+test "a dropout counts from the end of the pass so far, to the microsecond" {
+  (late, count) = each((0us, 1), (1us, 2))
+  next = Contact("ground", "sat", at(110) + late, at(200), 1000)
+  expect merge_entries([pass("ground", "sat", 0, 100), pass("ground", "sat", 5, 6), next], 10s).size
+    == count
+}
+
+test "the longest dropout that there is joins the first moment to the last" {
+  history = passes_at([-576_460_752_303, 576_460_752_203])
+  expect merge_entries(history, Duration.from_ms(1 << 62)).size == 1
 }
 
 test "a pass's middle is rounded down, even before 1970" {

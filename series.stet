@@ -4,8 +4,8 @@
 
 import ./contact { Contact, Pair }
 import ./periods {
-  Pattern, Run, Steadiness, are_rising, find_run, logged_ends, logged_starts, merge_entries,
-  same_entries_same_passes,
+  Dropout, Pattern, Run, Steadiness, are_rising, find_run, logged_ends, logged_starts,
+  merge_entries, same_entries_same_passes,
 }
 
 // A pass's middle comes this long after its forerunner's, give or take the leeway.
@@ -20,9 +20,9 @@ pub fn Series.pattern(self, pair: Pair) -> Pattern {
 }
 
 // The middle of each of the history's passes, from first to last.
-spec fn logged_middles(history: [Contact]) -> [Moment] {
-  starts = logged_starts(history)
-  ends = logged_ends(history)
+spec fn logged_middles(history: [Contact], longest_dropout: Dropout) -> [Moment] {
+  starts = logged_starts(history, longest_dropout)
+  ends = logged_ends(history, longest_dropout)
   range_list(0, min(starts.size, ends.size)).map(at => starts[at] + (ends[at] - starts[at]) / 2)
 }
 
@@ -69,9 +69,9 @@ pub spec fn Series.is_live(
   shortest: Duration,
   steadiness: Steadiness,
 ) -> Bool {
-  middles = logged_middles(history)
+  middles = logged_middles(history, steadiness.longest_dropout)
   (any at, middle in middles {
-    @last_middle == middle and @last_start == logged_starts(history)[at]
+    @last_middle == middle and @last_start == logged_starts(history, steadiness.longest_dropout)[at]
   })
     and (not any later in middles { is_forerunner(middles, @last_middle, later) })
     and @run.describes(series_to(middles, @last_middle), steadiness)
@@ -92,12 +92,12 @@ pub fn live_series(history: [Contact], shortest: Duration, steadiness: Steadines
 
   claim every series in result { series.run.period > 0s }
 
-  passes = merge_entries(history)
+  passes = merge_entries(history, steadiness.longest_dropout)
   last_end = passes.last()?.end else return []
   middles = passes.map(pass => pass.middle())
 
   // These tie what the code has worked out to the terms that is_live uses.
-  prove middles == logged_middles(history) and are_rising(middles)
+  prove middles == logged_middles(history, steadiness.longest_dropout) and are_rising(middles)
   prove any seen in history { seen.end == last_end }
 
   forerunners = List.filled_by(middles.size, at => find_forerunner(middles, at))
@@ -233,5 +233,5 @@ pub proof fn same_entries_same_series(
     series.is_live(one, shortest, steadiness) == series.is_live(other, shortest, steadiness)
   }
 
-  same_entries_same_passes(one, other)
+  same_entries_same_passes(one, other, steadiness.longest_dropout)
 }

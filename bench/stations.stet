@@ -1,5 +1,5 @@
 // Predicts ground stations' passes from long and crowded logs, to catch work that's quadratic.
-import contacts { Bundle, Contact, Inference, Network }
+import contacts { Bundle, Contact, Dropout, Inference, Network, Steadiness }
 
 const day = 24h
 
@@ -8,9 +8,10 @@ fn log_pass(edit network: Network, station: Str, start: Duration, length: Durati
   network.observe(Contact(station, "sat", opens, opens + length, 1000))
 }
 
-fn expect_series(network: Network, count: Int, days_ahead: Size = 3) {
-  if network.patterns().size != count { panic("the patterns are wrong") }
-  if network.inferred_contacts(Inference { days_ahead }).size != count * days_ahead {
+fn expect_series(network: Network, count: Int, days_ahead: Size = 3, dropout: Dropout = 10s) {
+  steadiness = Steadiness { longest_dropout: dropout }
+  if network.patterns(steadiness).size != count { panic("the patterns are wrong") }
+  if network.inferred_contacts(Inference { steadiness, days_ahead }).size != count * days_ahead {
     panic("the predictions are wrong")
   }
 }
@@ -48,7 +49,10 @@ fn a_year_with_a_crowded_end() {
   network.declare_ground_station("north")
   for n in 1..365 { log_pass(edit network, "north", -day * n, 1ms) }
   for n in 0..series_count { log_pass(edit network, "north", 5ms * n, 1ms) }
-  expect_series(network, series_count, days_ahead: 1)
+  expect_series(network, series_count, days_ahead: 1, dropout: 0s)
+
+  // By default, the breaks between them are dropouts.
+  expect_series(network, 1)
 }
 
 // On each of 100,000 days, a stray pass ends a series that runs all the way back to the first.

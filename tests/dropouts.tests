@@ -1,7 +1,7 @@
 // Passes that were logged as several entries, because the link dropped out. Unless a case says
 // otherwise, a contact is between north and sat on 7 January 2027, and has 6,000,000 bytes.
 
-import contacts { Bundle, Contact, Network }
+import contacts { Bundle, Contact, Dropout, Inference, Network, Steadiness }
 import random
 import time
 
@@ -38,6 +38,55 @@ test "a pass with regular dropouts isn't taken for a fast orbit" {
   expect network.route_with_inferred(bundle())?.arrival == at("11:05") + 30s
 }
 
+test "with no dropouts allowed, entries a second apart are passes of their own" {
+  network = choppy_network()
+  steadiness = Steadiness { longest_dropout: 0s }
+  expect network.patterns(steadiness).map(one => one.period) == [2m]
+  expect network.route_with_inferred(bundle(), Inference { steadiness })?.arrival
+    == at("10:00") + 30s
+}
+
+// The 09:30 pass drops out at 09:35 for this long.
+fn interrupted_network(dropout: Duration) -> Network {
+  network_of(base_log() + [entry(at("09:30"), 5m), entry(at("09:35") + dropout, 5m - dropout)])
+}
+
+test "one dropout doesn't stop predictions, and each entry still counts for the caps" {
+  network = interrupted_network(10s)
+  expect network.patterns().map(one => one.passes) == [7]
+  expect network.inferred_contacts()[0] == entry(at("11:05"), 290s)
+}
+
+test "a longer break makes two passes, unless the option allows it" {
+  network = interrupted_network(11s)
+  expect network.patterns().is_empty()
+
+  (longest_dropout, counts) = each<(Dropout, List<Int>)>((11s - 1us, []), (11s, [7]), (1m, [7]))
+  expect network.patterns(Steadiness { longest_dropout }).map(one => one.passes) == counts
+}
+
+test "the longest dropout can't be negative" {
+  expect Dropout.of(-1us) is none and Dropout.of(0s) is not none
+}
+
+test "each entry of a pass is forgotten by itself" {
+  var network = interrupted_network(10s)
+  expect network.forget_ended_by(at("09:35")) == 7
+  expect network.observed_contacts() == [entry(at("09:35") + 10s, 290s)]
+}
+
+test "a station's pass has its middle halfway through all of its entries" {
+  var network = network_of(
+    List.filled_by(3, n => entry(at("10:00", n + 1) - 6m * n))
+      + [entry(at("09:42", 4), 2m), entry(at("09:44", 4) + 5s, 8m - 5s)]
+  )
+
+  network.declare_ground_station("north")
+  expect network.patterns().map(one => (one.passes, one.period)) == [(4, 23h + 54m)]
+  expect network.inferred_contacts()
+    == [at("09:40", 5), at("09:34", 6), at("09:28", 7)].map(start => entry(start, 2m))
+}
+
 // Returns a pass as several entries, with dropouts between them that are no longer than this. Some
 // are exactly that long, and some pieces have another entry inside them.
 fn with_dropouts(pass: Contact, longest: Duration, edit rng: random.Rng) -> List<Contact> {
@@ -53,13 +102,17 @@ fn with_dropouts(pass: Contact, longest: Duration, edit rng: random.Rng) -> List
 }
 
 test "dropouts change no pattern, of a pair or of a station's series" {
+  steadiness = Steadiness { longest_dropout: each(0s, 1us, 10s, 45s) }
   var rng = random.new(1)
   for _ in 0..300 {
     is_daily = rng.below(2) == 0
     period = if is_daily { 23h + 54m } else { 95m }
     whole = List.filled_by(4 + rng.below(4), n => entry(at("00:00") + period * n))
     var pieces = List<Contact>()
-    for pass in whole { pieces += with_dropouts(pass, 10s, edit rng) }
+    for pass in whole {
+      pieces += with_dropouts(pass, steadiness.longest_dropout, edit rng)
+    }
+
     rng.shuffle(edit pieces)
 
     var unbroken = network_of(whole), broken = network_of(pieces)
@@ -68,6 +121,6 @@ test "dropouts change no pattern, of a pair or of a station's series" {
       broken.declare_ground_station("north")
     }
 
-    expect broken.patterns() == unbroken.patterns() and broken.patterns().size == 1
+    expect unbroken.patterns().size == 1 and broken.patterns(steadiness) == unbroken.patterns()
   }
 }

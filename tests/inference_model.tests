@@ -18,7 +18,10 @@ fn contact_for(is_relay: Bool, start: Moment, length: Int, volume: Int) -> Conta
 fn steady_run(own: [Pass], steadiness: Steadiness) -> List<Int> {
   var starts = List<Int>()
   for second in 0..=(own.map(pass => pass.start).max() else 0) {
-    continues = own.any(pass => pass.start < second <= pass.start + pass.length)
+    continues = own.any(pass => {
+      pass.start < second and (second - pass.start - pass.length) * 1s <= steadiness.longest_dropout
+    })
+
     if own.any(pass => pass.start == second) and not continues { starts.push(second) }
   }
 
@@ -79,6 +82,7 @@ test "predictions match the model" (regular: [(Jitter, Length, u8); 6], strays: 
 }
 
 test "patterns and predictions match the model for runs on either side of 24 gaps" {
+  longest_dropout = each(0s, 4s)
   var rng = random.new(1), long_runs = 0, short_runs = 0
   for _ in 0..200 {
     var log = List<Pass>(), start = 0
@@ -90,7 +94,12 @@ test "patterns and predictions match the model for runs on either side of 24 gap
     var network = Network()
     for pass in log { network.observe(pass.contact()) }
 
-    steadiness = Steadiness { min_passes: 3 + rng.below(28), tolerance_percent: 20 }
+    steadiness = Steadiness {
+      min_passes: 3 + rng.below(28),
+      tolerance_percent: 20,
+      longest_dropout,
+    }
+
     options = Inference { steadiness, passes_ahead: 2 }
     pattern = model_pattern(log, false, steadiness)
     expect network.patterns(steadiness).first() == pattern
@@ -126,8 +135,9 @@ fn clashes(a: Contact, b: Contact) -> Bool {
 }
 
 test "patterns and predictions match the model for any options, beside confirmed contacts" {
+  longest_dropout = each(0s, 1s - 1us, 1s)
   var rng = random.new(1), predicted = 0, replaced = 0
-  for _ in 0..2000 {
+  for _ in 0..3000 {
     log = crowded_log(edit rng)
     var network = Network()
     for pass in log { network.observe(pass.contact()) }
@@ -137,7 +147,7 @@ test "patterns and predictions match the model for any options, beside confirmed
     }
 
     tolerance_percent = [0, 19, 20, 24, 25, 50, 100][rng.below(7)]
-    steadiness = Steadiness { min_passes: 3 + rng.below(3), tolerance_percent }
+    steadiness = Steadiness { min_passes: 3 + rng.below(3), tolerance_percent, longest_dropout }
     options = Inference { steadiness, passes_ahead: rng.below(5) }
 
     // Pairs come in the order they were first logged, and so do predictions that start together.
@@ -157,7 +167,7 @@ test "patterns and predictions match the model for any options, beside confirmed
 
 test "the log, patterns and predictions match the model as entries are logged and forgotten" {
   var rng = random.new(1), predicted = 0, capped = 0
-  steadiness = Steadiness { min_passes: 3, tolerance_percent: 25 }
+  steadiness = Steadiness { min_passes: 3, tolerance_percent: 25, longest_dropout: each(0s, 1s) }
   options = Inference { steadiness, passes_ahead: 2 }
   for _ in 0..500 {
     var network = Network(), log = List<Pass>(), forgotten = List<Pass>()

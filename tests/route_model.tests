@@ -169,7 +169,12 @@ test "the marked call finds the soonest route over what's confirmed and what's l
   for _ in 0..3000 {
     var network = chain_with_history(edit rng)
     for node in storing { network.declare_storing(node) }
-    steadiness = Steadiness { min_passes: 3 + rng.below(2), tolerance_percent: rng.below(40) }
+    steadiness = Steadiness {
+      min_passes: 3 + rng.below(2),
+      tolerance_percent: rng.below(40),
+      longest_dropout: 0s,  // These passes are only microseconds apart.
+    }
+
     options = Inference { steadiness, passes_ahead: rng.below(5) }
     job = Job {
       source: 0,
@@ -212,8 +217,8 @@ test "the marked call uses a prediction just when confirmed contacts alone would
     for link in busy_links(edit rng, count: 8, longest: 8) { network.confirm(link.contact()) }
 
     bundle = Job { source: 0, destination: 4, created: 1, size: 1 }.bundle()
-    options = Inference { steadiness: Steadiness { min_passes: 3, tolerance_percent: 20 } }
-    route = network.route_with_inferred(bundle, options) else continue
+    steadiness = Steadiness { min_passes: 3, tolerance_percent: 20, longest_dropout: 0s }
+    route = network.route_with_inferred(bundle, Inference { steadiness }) else continue
     is_tie = soonest(network.confirmed_contacts(), storing, bundle) == route.arrival.micros()
     expect route.hops.all(hop => hop.basis == :confirmed) == is_tie
     if is_tie { ties += 1 } else { gains += 1 }

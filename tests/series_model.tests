@@ -13,11 +13,14 @@ fn Span.middle(self) -> Int { (@start + @end).floor_div(2) }
 
 fn moment(micros: Int) -> Moment { Moment.epoch() + micros * 1us }
 
-fn passes_in(log: [Contact]) -> List<Span> {
+fn passes_in(log: [Contact], longest_dropout: Int) -> List<Span> {
   var passes = List<Span>()
   for seen in log {
     entry = Span { start: seen.start.micros(), end: seen.end.micros() }
-    joined = passes.filter(pass => pass.start <= entry.end and entry.start <= pass.end) + [entry]
+    joined = [entry] + passes.filter(pass => {
+      pass.start - entry.end <= longest_dropout and entry.start - pass.end <= longest_dropout
+    })
+
     passes.retain(pass => not joined.has(pass))
     start = joined.map(pass => pass.start).sorted()[0]
     passes.push(Span { start, end: joined.map(pass => pass.end).sorted()[joined.size - 1] })
@@ -61,7 +64,7 @@ fn model(
 ) -> Expected {
   if log.is_empty() { return Expected {} }
 
-  passes = passes_in(log)
+  passes = passes_in(log, options.steadiness.longest_dropout.micros())
   length = (log + forgotten).map(seen => seen.duration().micros()).sorted()[0]
   volume = (log + forgotten).map(seen => seen.volume).sorted()[0]
   forerunners = passes.filter_map(pass => forerunner(pass, passes))
@@ -138,6 +141,7 @@ fn network_of(log: [Contact], confirmed: [Contact], stations: [Str]) -> Network 
 }
 
 test "a station's patterns and predictions match the model for any options" {
+  longest_dropout = each(0s, 1us, 15m)
   var rng = random.new(1), predicted = 0, lapsed = 0, overlapping = 0, replaced = 0
   for _ in 0..5000 {
     wobble = 1 + rng.below(3)
@@ -149,7 +153,7 @@ test "a station's patterns and predictions match the model for any options" {
     }
 
     tolerance_percent = [0, 1, 2, 4, 100][rng.below(5)]
-    steadiness = Steadiness { min_passes: 3 + rng.below(2), tolerance_percent }
+    steadiness = Steadiness { min_passes: 3 + rng.below(2), tolerance_percent, longest_dropout }
     options = Inference { steadiness, passes_ahead: rng.below(3), days_ahead: rng.below(8) }
 
     network = network_of(log, confirmed, [if rng.below(2) == 0 { "north" } else { "sat" }])
