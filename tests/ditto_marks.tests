@@ -1,6 +1,7 @@
 // In CSV, a lone " opens a cell that runs on to the next one, over any rows between them.
 
 import contacts { Network, ReadError }
+import random
 import time
 
 // Returns six passes that are 95 minutes apart, with these notes on the first two. The second has
@@ -24,3 +25,37 @@ fn expect_refusal(text: Str) {
 }
 
 test "two ditto marks don't hide a row" { expect_refusal(log_with_notes("\"", "\"")) }
+
+// What somebody who doesn't know CSV's rules might type in a note column.
+const typed_notes: List<Text> = ["\"", "\"", "\"ok", "ok\"", "\"\"", "\"a,\nb\"", "rain", "", ""]
+
+test "whatever is typed in the notes, a text is refused or has all of its rows read" {
+  line_break = each("\n", "\r\n", "\n\n")
+  var rng = random.new(1), accepted = 0, refused = 0
+  for _ in 0..3000 {
+    places = List.filled_by(1 + rng.below(2), _ => rng.below(6))
+    row_count = 1 + rng.below(3)
+    var lines: List<List<Text>> = [["node_a", "node_b", "start", "end", "bytes"]]
+    for n in 0..row_count {
+      lines.push(["north", "sat", "1970-01-01T00:00:00Z", "1970-01-01T00:10:00Z", "{n}"])
+    }
+
+    // The header's cells are as likely to be odd as any others.
+    for edit cells in lines {
+      for place in places {
+        cells.insert(place, typed_notes[rng.below(typed_notes.size)])
+      }
+    }
+
+    var network = Network()
+    network.observe_csv(lines.map(cells => cells.join(",")).join(line_break)) catch _ {
+      refused += 1
+      continue
+    }
+
+    expect network.observed_contacts().map(seen => seen.volume) == List.filled_by(row_count, n => n)
+    accepted += 1
+  }
+
+  expect accepted >= 100 and refused >= 100
+}
