@@ -1,7 +1,10 @@
 # Notes
 
 ## Open questions
-None.
+- Should a line break in a column's name be refused? A stray quote in the header that closes in an
+  earlier column of a later row turns the rest of that row into more column names. If no row is
+  left to be refused as too narrow, the rows are lost with no warning. The cell has too few commas
+  for the limit, and other cells of several lines are to stay accepted, so for now it's accepted.
 
 ## Rules that must always hold
 1. A predicted pass never promises more bytes than the worst pass that I logged for that pair, even
@@ -37,6 +40,8 @@ None.
 - Node names are compared exactly. CSV cells and column names lose the spaces around them, but a
   space outside a cell's quotes is refused.
 - A CSV text is refused if it repeats one of the five columns that are read. Others may repeat.
+- The limit on a cell's commas and line breaks covers the header's cells too, and a lone CR counts
+  as a line break. The error gives the line on which the cell's row starts.
 - A contact runs up to, but not including, its end. One with no length, a negative volume, an
   unnamed node or the same node twice is refused.
 - A logged pass that moved 0 bytes counts, so from then on its pair's predictions carry nothing.

@@ -62,7 +62,10 @@ To ban both marked calls from your program, put this in its package.stet:
       nobody may use other opt-outs
 
 **CSV.** Columns are found by name, and others are ignored. Times are in RFC 3339. A bad row fails
-with its line and the reason, and then nothing is added.
+with its line and the reason, and then nothing is added. **No cell may hold both a line break and as
+many commas as the header has between its columns, or more**, even if it's quoted properly, since
+that's how two stray quotes, such as ditto marks, hide a row. Other cells may have several lines,
+so a stray quote in the header itself can still, rarely, turn rows into column names.
 
 **Predictions.** A pair is steady if its latest passes are evenly spaced. Its predictions go on from
 the last one, with the smallest volume and the shortest duration ever logged for it. Its period is
@@ -298,7 +301,8 @@ at the latest one.
 - No proof can say that a predicted pass will happen.
 
 ## What's only tested
-- That CSV rows are read correctly, that bad ones are refused, and that reading doesn't panic.
+- That CSV rows are read correctly, that bad ones are refused, that stray quotes below the header
+  hide none, and that reading doesn't panic.
 - That the options' defaults are those in the table.
 - That `patterns` lists each pattern once, with pairs in the order of their first entries in the
   log, and a pair's series earliest latest pass first.

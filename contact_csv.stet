@@ -11,6 +11,7 @@ ReadError is Shown {
 }
 
 const columns: List<Text> = ["node_a", "node_b", "start", "end", "bytes"]
+const line_breaks = ascii_set("\r\n")
 
 // A bad row fails the whole text. If it were skipped, and was its pair's smallest contact, the
 // predictions would promise too much.
@@ -34,7 +35,17 @@ fn read_header(edit reader: csv.Reader) -> List<Text> fails ReadError {
     }
   }
 
+  refuse_hidden_rows(reader)
   names
+}
+
+// A stray quote, such as a ditto mark, opens a cell that runs on to the next one. If the row is
+// still as wide as the header, that cell has swallowed a line break and a whole row's commas.
+fn refuse_hidden_rows(reader: csv.Reader) fails ReadError {
+  commas = reader.row.size - 1
+  if reader.row.any(text => text.find_in(line_breaks) is not none and text.count(",") >= commas) {
+    fail ReadError { line: reader.line, reason: "a quoted cell may be hiding another row" }
+  }
 }
 
 fn next_row(edit reader: csv.Reader) -> Bool fails ReadError {
@@ -48,6 +59,7 @@ fn malformed(line: Int, kind: csv.ErrorKind) -> ReadError {
 fn read_row(reader: csv.Reader, names: [Text]) -> Contact fails ReadError {
   // A stray comma, as in 5,000, would put a cell under the wrong name.
   if reader.row.size != names.size { fail malformed(reader.line, :wrong_cell_count) }
+  refuse_hidden_rows(reader)
 
   start = read_time(reader, names, "start")
   end = read_time(reader, names, "end")

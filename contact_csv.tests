@@ -139,3 +139,13 @@ test "no other columns change what's read, or let a needed one be repeated" (
   added.push((place, "{each("node_a", "node_b", "start", " end", "bytes ")}", "7"))
   expect complaint(with_columns(added)) == "line 1: two columns have the same name"
 }
+
+test "a cell that may hide a row is refused at the line where its row starts, in any column" {
+  hiding = "a quoted cell may be hiding another row"
+  row = good_row.trim()
+  expect complaint("{header.trim()},\"\n{row},\"\n") == "line 1: {hiding}"
+  expect complaint("{header}{good_row}{"{good_row}{good_row}".replace("ground", "\"")}")
+    == "line 3: {hiding}"
+  expect complaint("x,{header.trim()},y\n\"\n\",{row},\n\"\n\",{row},\"\n,{row},\"\n")
+    == "line 4: {hiding}"
+}

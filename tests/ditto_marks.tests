@@ -1,6 +1,7 @@
 // In CSV, a lone " opens a cell that runs on to the next one, over any rows between them.
 
 import contacts { Network, ReadError }
+import csv
 import random
 import time
 
@@ -26,6 +27,17 @@ fn expect_refusal(text: Str) {
 
 test "two ditto marks don't hide a row" { expect_refusal(log_with_notes("\"", "\"")) }
 
+test "a note is refused just if it has both a line break and as many commas as the header" {
+  line_break = each("\n", "\r\n", "\r")
+  expect_refusal(log_with_notes("\"a,b,c{line_break}d,e,f,g\"", ""))
+  expect_refusal(log_with_notes("\",,,,,,{line_break}\"", ""))
+
+  var network = Network()
+  network.observe_csv(log_with_notes(each("\"a,b,c{line_break}d,e,f\"", "\"a,b,c,d,e,f\""), ""))
+  expect network.observed_contacts().size == 6
+  expect network.inferred_contacts()[0].volume == 500_000
+}
+
 // What somebody who doesn't know CSV's rules might type in a note column.
 const typed_notes: List<Text> = ["\"", "\"", "\"ok", "ok\"", "\"\"", "\"a,\nb\"", "rain", "", ""]
 
@@ -47,15 +59,28 @@ test "whatever is typed in the notes, a text is refused or has all of its rows r
       }
     }
 
+    text = lines.map(cells => cells.join(",")).join(line_break)
     var network = Network()
-    network.observe_csv(lines.map(cells => cells.join(",")).join(line_break)) catch _ {
+    network.observe_csv(text) catch _ {
       refused += 1
       continue
     }
 
+    // The next test has the one case that the rule on commas lets through.
+    if csv.rows(text, ',')[0].size > lines[0].size { continue }
     expect network.observed_contacts().map(seen => seen.volume) == List.filled_by(row_count, n => n)
     accepted += 1
   }
 
   expect accepted >= 100 and refused >= 100
+}
+
+test "a header's quote that closes in an earlier column makes a wider header, which is accepted" {
+  var network = Network()
+  network.observe_csv(
+    "note,node_a,node_b,start,end,bytes,\"\n"
+      + "\",north,sat,1970-01-01T00:00:00Z,1970-01-01T00:10:00Z,500,\n"
+  )
+
+  expect network.observed_contacts().is_empty()
 }
