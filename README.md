@@ -61,6 +61,9 @@ To ban both marked calls from your program, put this in its package.stet:
     limits src/main.stet
       nobody may use other opt-outs
 
+A program that begins with `must terminate` or `must not panic` can be released, with one limit:
+`must not panic` refuses `observe_csv` and `confirm_csv`, so add contacts one by one under it.
+
 **CSV.** Columns are found by name, and others are ignored. Times are in RFC 3339. A bad row fails
 with its line and the reason, and then nothing is added. **No cell may hold both a line break and as
 many commas as the header has between its columns, or more**, even if it's quoted properly, since
@@ -308,7 +311,8 @@ at the latest one.
   log, and a pair's series earliest latest pass first.
 - That a bundle that's created at its destination gets a route with no hops.
 - That predictions keep up with a period that shrinks by 30 s over a year.
-- That an importer can release each example here, and a program that makes every call.
+- That an importer can release each example here, and a program that makes every call. Also that one
+  with `must terminate` or `must not panic` can release every call that doesn't read CSV.
 - That an importer's ban refuses both marked calls, and allows storing nodes, ground stations,
   forgetting and records.
 - That a rebuilt network gives the same patterns, predictions and routes, and that `cap_records`

@@ -17,7 +17,7 @@ pub data Inference {
 
 // What a pair's caps and history allow a prediction: its volume, its duration and its earliest
 // start.
-data Limits { pair: Pair, volume: Volume, duration: Duration, last_end: Moment }
+data Limits { pair: Pair, volume: Volume, duration: Duration, last_end: Moment } where duration > 0s
 
 // A start that a series predicts. Two series may predict the same one.
 data Due { series: Series, start: Moment }
@@ -239,7 +239,7 @@ fn dues_of(series: Series, duration: Duration, days_ahead: Size) -> List<Due> {
 // Returns the passes that would overlap no other. They're in time order and equally long, so one
 // that overlaps any other overlaps a neighbor.
 fn lone_passes(dues: [Due], limits: Limits) -> List<Contact> {
-  proved require limits.duration > 0s and are_distinct(dues)
+  proved require are_distinct(dues)
   proved require every j in 0..dues.size {
     every i in 0..j { dues[i].start <= dues[j].start }
   }

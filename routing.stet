@@ -4,6 +4,10 @@
 // the contact that brought the bundle ends, so a later arrival over a longer contact can lead on
 // where an earlier one can't. The first arrival at a storing node tries all of that node's
 // contacts, so a later one leads nowhere, and no route comes back to it.
+//
+// An importer with `must terminate` or `must not panic` proves these loops and guards again, and
+// can't do so from a `proved require` that calls ordinary code, even to subtract two Moments. So
+// the helpers require only simple facts, and their claims take the others as conditions.
 
 part proofs/routing
 
@@ -96,6 +100,13 @@ pub fn earliest_route(candidates: [Candidate], storing: Set<Node>, bundle: Bundl
     // Time only moves forward, so a contact that has been tried can't do better if it's tried
     // again.
     invariant is_queue(arrivals.items(), steps, ready_after(previous, steps, bundle))
+    invariant misses_nothing(
+      steps,
+      untried,
+      ready_after(previous, steps, bundle),
+      candidates,
+      bundle,
+    )
 
     // The search has gone on from the source, and from each step that has left the queue.
     invariant if previous is some(at) {
@@ -144,9 +155,9 @@ pub fn earliest_route(candidates: [Candidate], storing: Set<Node>, bundle: Bundl
 
 // Queues the steps from first on. Now is the end of the step that the search has just gone on from.
 fn queue_steps(edit arrivals: Heap<Arrival>, steps: [Step], first: Size, now: ProofOnly<Moment>) {
-  proved require first <= steps.size and is_queue(arrivals.items(), steps, now)
+  proved require first <= steps.size
   proved require every at in first..steps.size { steps[at].hop.end >= now }
-  claim is_queue(arrivals.items(), steps, now)
+  claim if is_queue((old arrivals).items(), steps, now) { is_queue(arrivals.items(), steps, now) }
   claim arrivals.size == old arrivals.size + steps.size - first
   claim every at in 0..steps.size {
     if at >= first or is_queued(at, (old arrivals).items()) { is_queued(at, arrivals.items()) }
@@ -159,9 +170,8 @@ fn queue_steps(edit arrivals: Heap<Arrival>, steps: [Step], first: Size, now: Pr
 
 // Takes the queued step that ends soonest, and returns its position.
 fn next_step(edit arrivals: Heap<Arrival>, steps: [Step], now: ProofOnly<Moment>) -> Size? {
-  proved require is_queue(arrivals.items(), steps, now)
   claim (result is none) == (old arrivals.size == 0)
-  claim if result is some(next) {
+  claim if is_queue((old arrivals).items(), steps, now) and result is some(next) {
     next < steps.size
       and arrivals.size == old arrivals.size - 1
       and steps[next].hop.end >= now
@@ -238,28 +248,27 @@ fn add_steps(
   bundle: Bundle,
 ) {
   require if previous is some(at) { at < steps.size }
-  proved require are_sound(steps, candidates, storing, bundle)
+  proved require lead_back(steps)
   proved require leaves_each_once(steps, storing) and are_used_up(steps, untried, storing)
   proved require are_latest_first(untried, candidates)
-  proved require misses_nothing(
-    steps,
-    untried,
-    ready_after(previous, steps, bundle),
-    candidates,
-    bundle,
-  )
 
   spec now = ready_after(previous, old steps, bundle)
+  spec were_sound = are_sound(old steps, candidates, storing, bundle)
+  spec missed_nothing = misses_nothing(old steps, old untried, now, candidates, bundle)
 
-  claim are_sound(steps, candidates, storing, bundle)
+  claim lead_back(steps)
+  claim if were_sound { are_sound(steps, candidates, storing, bundle) }
   claim leaves_each_once(steps, storing) and are_used_up(steps, untried, storing)
   claim steps.size >= old steps.size
   claim (old steps).is_prefix_of(steps)
   claim every at in old steps.size..steps.size { steps[at].hop.end >= now }
   claim every at in old steps.size..steps.size { steps[at].previous == previous }
   claim are_latest_first(untried, candidates)
-  claim misses_nothing(steps, untried, now, candidates, bundle)
-  claim is_explored(hop_of(previous, old steps), steps, candidates, storing, bundle)
+  claim if missed_nothing { misses_nothing(steps, untried, now, candidates, bundle) }
+  claim if were_sound and missed_nothing {
+    is_explored(hop_of(previous, old steps), steps, candidates, storing, bundle)
+  }
+
   claim steps.size + count_of(untried) <= old steps.size + count_of(old untried)
 
   before: Hop? = if previous is some(at) { steps[at].hop } else { none }
@@ -268,7 +277,8 @@ fn add_steps(
   edit waiting = untried.get(node) else return
   spec first_size = waiting.size
   while waiting.last() is some(at) {
-    invariant are_sound(steps, candidates, storing, bundle)
+    invariant lead_back(steps)
+    invariant if were_sound { are_sound(steps, candidates, storing, bundle) }
     invariant (old steps).is_prefix_of(steps)
     invariant steps.size + waiting.size <= old steps.size + first_size
     invariant every added in old steps.size..steps.size { steps[added].hop.end >= ready }
@@ -278,9 +288,11 @@ fn add_steps(
 
     invariant waiting.size <= first_size and leaves_each_once(steps, storing)
     invariant is_latest_first(waiting, candidates)
-    invariant every hop: Hop {
-      if is_usable(hop, candidates, bundle) and hop.start >= ready and hop.from == node {
-        is_matched(hop, steps) or is_waiting(hop, waiting, candidates)
+    invariant if missed_nothing {
+      every hop: Hop {
+        if is_usable(hop, candidates, bundle) and hop.start >= ready and hop.from == node {
+          is_matched(hop, steps) or is_waiting(hop, waiting, candidates)
+        }
       }
     }
 
@@ -331,21 +343,31 @@ fn trace_back(
   bundle: Bundle,
 ) -> Route {
   require last < steps.size
-  proved require are_sound(steps, candidates, storing, bundle)
-    and steps[last].hop.to == bundle.destination
+  proved require lead_back(steps) and steps[last].hop.to == bundle.destination
   proved require leaves_each_once(steps, storing)
   proved require every step in steps { step.hop.from != bundle.destination }
+
+  spec is_sound = are_sound(steps, candidates, storing, bundle)
+
   claim terminates
-  claim result.is_in_time_order(bundle, storing.keys()) and result.delivers(bundle)
-  claim result.never_returns_to(storing.keys())
   claim result.arrival == steps[last].hop.end
-  claim every hop in result.hops { is_offered(hop, candidates) }
+  claim if is_sound {
+    result.is_in_time_order(bundle, storing.keys()) and result.delivers(bundle)
+  }
+
+  claim if is_sound { result.never_returns_to(storing.keys()) }
+  claim if is_sound {
+    every hop in result.hops { is_offered(hop, candidates) }
+  }
 
   var hops: List<Hop> = [steps[last].hop], at = last
   while steps[at].previous is some(previous) {
     invariant hops[0] == steps[last].hop and hops[hops.size - 1] == steps[at].hop
-    invariant every hop in hops { is_usable(hop, candidates, bundle) }
-    invariant every i in 1..hops.size { follows(hops[i - 1], hops[i], storing) }
+    invariant if is_sound {
+      (every hop in hops { is_usable(hop, candidates, bundle) })
+        and every i in 1..hops.size { follows(hops[i - 1], hops[i], storing) }
+    }
+
     invariant every hop in hops { hop.from != bundle.destination }
     invariant every i in 0..hops.size - 1 { is_new_if_storing(hops[i].from, steps, at, storing) }
     invariant every j in 0..hops.size {
@@ -361,7 +383,10 @@ fn trace_back(
   }
 
   hops.reverse()
-  prove every i in 1..hops.size { follows(hops[i], hops[i - 1], storing) }
+  prove if is_sound {
+    every i in 1..hops.size { follows(hops[i], hops[i - 1], storing) }
+  }
+
   Route { hops, arrival: steps[last].hop.end }
 }
 

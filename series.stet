@@ -81,7 +81,7 @@ pub spec fn Series.is_live(
 // Returns the steady series that haven't lapsed, earliest latest pass first. The history is one
 // pair's contacts, in any order, and shortest is how long its predictions last.
 pub fn live_series(history: [Contact], shortest: Duration, steadiness: Steadiness) -> List<Series> {
-  proved require shortest > 0s
+  require shortest > 0s
   claim every series: Series {
     result.has(series) == series.is_live(history, shortest, steadiness)
   }
@@ -165,17 +165,24 @@ fn are_forerunners(forerunners: [Size?]) -> List<Bool> {
 fn trace_series(middles: [Moment], forerunners: [Size?], latest: Size) -> List<Moment> {
   proved require latest < middles.size and forerunners.size == middles.size
   proved require every later, forerunner in forerunners {
+    if forerunner is some(earlier) { earlier < later }
+  }
+
+  // This isn't required, for the reason at the top of routing.stet.
+  spec are_right = every later, forerunner in forerunners {
     is_forerunner_at(middles, forerunner, later)
   }
 
-  claim result == series_to(middles, middles[latest])
+  claim if are_right { result == series_to(middles, middles[latest]) }
 
   var traced: List<Moment> = [middles[latest]], at = latest
   while forerunners[at] is some(earlier) {
     decreases at
     invariant at < middles.size and traced.last() == middles[at]
-    invariant series_to(middles, middles[latest])
-      == series_to(middles, middles[at]) + traced[..traced.size - 1].reversed()
+    invariant if are_right {
+      series_to(middles, middles[latest])
+        == series_to(middles, middles[at]) + traced[..traced.size - 1].reversed()
+    }
 
     traced.push(middles[earlier])
     at = earlier

@@ -12,6 +12,13 @@ spec fn follows(hop: Hop, before: Hop, storing: Set<Node>) -> Bool {
     and (hop.start < before.contact.end or storing.has(hop.from))
 }
 
+// Each step follows an earlier one, or none.
+spec fn lead_back(steps: [Step]) -> Bool {
+  every at, step in steps {
+    if step.previous is some(previous) { previous < at }
+  }
+}
+
 // Every step is usable, and either leaves the source or follows an earlier step.
 spec fn are_sound(
   steps: [Step],
