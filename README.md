@@ -312,7 +312,8 @@ at the latest one.
 - That a bundle that's created at its destination gets a route with no hops.
 - That predictions keep up with a period that shrinks by 30 s over a year.
 - That an importer can release each example here, and a program that makes every call. Also that one
-  with `must terminate` or `must not panic` can release every call that doesn't read CSV.
+  with `must terminate` or `must not panic` can be released, within the limit above. Most of that is
+  in slow/, whose scripts take over a minute each, and have to be run by hand.
 - That an importer's ban refuses both marked calls, and allows storing nodes, ground stations,
   forgetting and records.
 - That a rebuilt network gives the same patterns, predictions and routes, and that `cap_records`

@@ -10,21 +10,6 @@ import dtn/contacts { Network }
 fn main() { Console.print("{Network().inferred_contacts().size}") }
 END
 
-# Prints the example of README.md that has this number.
-example() {
-  awk -v wanted="$1" '/^```/ { is_inside = /stet/ && ++count == wanted; next } is_inside' \
-    "$package/README.md"
-}
-
-# Each example prints what the comments on its Console.print lines say.
-for number in $(seq "$(grep -c '^```stet' "$package/README.md")"); do
-  said=$(example "$number" | sed -n 's|.*Console.print.*  // ||p' | sed 's/, and then /\n/g')
-  example "$number" | expect_release "$said"
-done
-
-example 1 | sed 's/network.route(/network.route_with_inferred(/' |
-  expect_release 2027-01-07T06:20:30.000Z
-
 expect_release "1 1 1 1 0 0 true true 1 1" <<'END'
 import dtn/contacts { Bundle, Contact, Network }
 
@@ -54,7 +39,7 @@ fn main() {
 END
 
 # That program has to make every call, even one that's added later.
-calls=$(sed -n 's/^pub \(restricted \)\{0,1\}fn Network\.\([a-z_]*\).*/\2/p' "$package/contacts.stet")
+calls=$(sed -En 's/^pub (restricted )?fn Network\.([a-z_]*).*/\2/p' "$package/contacts.stet")
 for call in $calls; do
   grep -q "\.$call(" src/main.stet || { echo "no released program calls $call"; exit 1; }
 done

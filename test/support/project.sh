@@ -15,3 +15,20 @@ expect_release() {
   printed=$(out/main)
   test "$printed" = "$1" || { cat src/main.stet; echo "printed $printed, and not $1"; exit 1; }
 }
+
+# Releases a program that begins with a demand, runs some lines, and expects a condition to be true.
+expect_strict_release() {
+  expect_release true <<END
+$1
+
+import dtn/contacts
+
+fn main() {
+  now = Moment.epoch()
+  bundle = contacts.Bundle { source: "a", destination: "b", created: now, size: 1 }
+  var network = contacts.Network()
+  $2
+  Console.print("{bundle.size == 1 and $3}")
+}
+END
+}
