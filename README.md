@@ -324,6 +324,7 @@ at the latest one.
 - That a year of passes can be handled in seconds. So can a route of 50,000 hops, and 200,000 each
   of logged, confirmed and predicted contacts, with or without storing nodes. So can a year of 100
   ground stations, and one station's 200,000 passes, spread over a year or crowded into one day.
+  So can rebuilding a network with 50,000 records.
 
 Patterns, predictions and both kinds of route are also compared with slow models, in tests/.
 

@@ -1,6 +1,6 @@
 // Forgets most of a large log, and then calls the network so often that it would take minutes if
 // the calls still worked through what was forgotten.
-import contacts { Bundle, Contact, Network }
+import contacts { Bundle, CapRecord, Contact, Network }
 
 const orbit = 90m
 const day = 24h
@@ -46,9 +46,25 @@ fn keep_a_month(day_count: Int) {
   expect_predictions(network, pair_count * 48)
 }
 
+// Every pair has a record, which a new network is given along with the entries that remain.
+fn restart(pair_count: Int) {
+  var before = Network(), network = Network()
+  for n in 0..5 { log_orbit(edit before, pair_count, n) }
+  _ = before.forget_ended_by(Moment.epoch() + orbit)
+
+  for seen in before.observed_contacts() { network.observe(seen) }
+  for CapRecord { pair, volume, duration } in before.cap_records() {
+    network.add_cap_record(pair.first, pair.second, volume, duration)
+  }
+
+  if network.cap_records() != before.cap_records() { panic("each pair keeps its record") }
+  expect_predictions(network, pair_count * 48)
+}
+
 fn main() {
   forget_all_but_four(pair_count: 1, orbit_count: 230_000, call_count: 10_000)
   forget_all_but_four(pair_count: 40, orbit_count: 5840, call_count: 1)
   forget_all_but_four(pair_count: 10_000, orbit_count: 23, call_count: 1)
   keep_a_month(365)
+  restart(50_000)
 }
