@@ -1,60 +1,39 @@
-// Passes that were logged as several entries, because the link dropped out. Unless a case says
-// otherwise, a contact is between north and sat on 7 January 2027, and has 6,000,000 bytes.
+// Passes that were logged as several entries, because the link dropped out.
 
-import contacts { Bundle, Contact, Dropout, Inference, Network, Steadiness }
+import contacts { Contact, Dropout, Inference, Network, Steadiness }
 import random
-import time
-
-fn at(clock: Str, day: Int = 7) -> Moment {
-  time.parse("2027-01-{day.zero_pad(2)}T{clock}:00Z") else panic("a test's time is invalid")
-}
-
-fn entry(start: Moment, length: Duration = 10m, volume: Int = 6_000_000) -> Contact {
-  Contact("north", "sat", start, start + length, volume)
-}
-
-fn network_of(log: [Contact]) -> Network {
-  var network = Network()
-  for seen in log { network.observe(seen) }
-  network
-}
-
-fn base_log() -> List<Contact> { List.filled_by(6, n => entry(at("00:00") + 95m * n)) }
+import ./setup { at, bundle_for, contact, daily_log, network_of, orbit_log, orbits }
 
 // The 09:30 pass is five entries, a second apart.
 fn choppy_network() -> Network {
-  network_of(base_log() + List.filled_by(5, n => entry(at("09:30") + 2m * n, 119s, 1_190_000)))
+  network_of(orbit_log() + List.filled_by(5, n => contact(at("09:30") + 2m * n, 119s, 1_190_000)))
 }
 
-fn bundle() -> Bundle {
-  Bundle { source: "north", destination: "sat", created: at("10:00"), size: 300_000 }
-}
+const bundle = bundle_for("sat", at("10:00"))
 
 test "a pass with regular dropouts isn't taken for a fast orbit" {
   network = choppy_network()
   expect network.patterns().map(one => (one.passes, one.period)) == [(7, 95m)]
-  expect network.inferred_contacts()
-    == List.filled_by(48, n => entry(at("11:05") + 95m * n, 119s, 1_190_000))
-  expect network.route_with_inferred(bundle())?.arrival == at("11:05") + 30s
+  expect network.inferred_contacts() == orbits(48, at("11:05"), 119s, 1_190_000)
+  expect network.route_with_inferred(bundle)?.arrival == at("11:05") + 30s
 }
 
 test "with no dropouts allowed, entries a second apart are passes of their own" {
   network = choppy_network()
   steadiness = Steadiness { longest_dropout: 0s }
   expect network.patterns(steadiness).map(one => one.period) == [2m]
-  expect network.route_with_inferred(bundle(), Inference { steadiness })?.arrival
-    == at("10:00") + 30s
+  expect network.route_with_inferred(bundle, Inference { steadiness })?.arrival == at("10:00") + 30s
 }
 
 // The 09:30 pass drops out at 09:35 for this long.
 fn interrupted_network(dropout: Duration) -> Network {
-  network_of(base_log() + [entry(at("09:30"), 5m), entry(at("09:35") + dropout, 5m - dropout)])
+  network_of(orbit_log() + [contact(at("09:30"), 5m), contact(at("09:35") + dropout, 5m - dropout)])
 }
 
 test "one dropout doesn't stop predictions, and each entry still counts for the caps" {
   network = interrupted_network(10s)
   expect network.patterns().map(one => one.passes) == [7]
-  expect network.inferred_contacts()[0] == entry(at("11:05"), 290s)
+  expect network.inferred_contacts()[0] == contact(at("11:05"), 290s)
 }
 
 test "a longer break makes two passes, unless the option allows it" {
@@ -72,19 +51,15 @@ test "the longest dropout can't be negative" {
 test "each entry of a pass is forgotten by itself" {
   var network = interrupted_network(10s)
   expect network.forget_ended_by(at("09:35")) == 7
-  expect network.observed_contacts() == [entry(at("09:35") + 10s, 290s)]
+  expect network.observed_contacts() == [contact(at("09:35") + 10s, 290s)]
 }
 
 test "a station's pass has its middle halfway through all of its entries" {
-  var network = network_of(
-    List.filled_by(3, n => entry(at("10:00", n + 1) - 6m * n))
-      + [entry(at("09:42", 4), 2m), entry(at("09:44", 4) + 5s, 8m - 5s)]
-  )
-
-  network.declare_ground_station("north")
+  pieces = [contact(at("09:42", 4), 2m), contact(at("09:44", 4) + 5s, 8m - 5s)]
+  network = network_of(daily_log(3) + pieces, stations: ["north"])
   expect network.patterns().map(one => (one.passes, one.period)) == [(4, 23h + 54m)]
   expect network.inferred_contacts()
-    == [at("09:40", 5), at("09:34", 6), at("09:28", 7)].map(start => entry(start, 2m))
+    == [at("09:40", 5), at("09:34", 6), at("09:28", 7)].map(start => contact(start, 2m))
 }
 
 // Returns a pass as several entries, with dropouts between them that are no longer than this. Some
@@ -94,7 +69,7 @@ fn with_dropouts(pass: Contact, longest: Duration, edit rng: random.Rng) -> List
   for _ in 0..rng.below(6) {
     end = start + 1s * (1 + rng.below(60))
     entries.push(Contact { ..pass, start, end })
-    if rng.below(4) == 0 { entries.push(entry(start + 1ms, 1ms)) }
+    if rng.below(4) == 0 { entries.push(contact(start + 1ms, 1ms)) }
     start = end + if rng.below(3) == 0 { longest } else { 1us * rng.below(longest.micros() + 1) }
   }
 
@@ -107,7 +82,7 @@ test "dropouts change no pattern, of a pair or of a station's series" {
   for _ in 0..300 {
     is_daily = rng.below(2) == 0
     period = if is_daily { 23h + 54m } else { 95m }
-    whole = List.filled_by(4 + rng.below(4), n => entry(at("00:00") + period * n))
+    whole = List.filled_by(4 + rng.below(4), n => contact(at("00:00") + period * n))
     var pieces = List<Contact>()
     for pass in whole {
       pieces += with_dropouts(pass, steadiness.longest_dropout, edit rng)

@@ -1,28 +1,8 @@
 // A program saves all that its network lists, and builds a new one from that after a restart.
-// Unless a case says otherwise, a contact is between north and sat on 7 January 2027, lasts 10
-// minutes and has 6,000,000 bytes.
 
 import contacts { Bundle, CapRecord, Contact, Inference, Network, Pair, Steadiness }
 import random
-import time
-
-fn at(clock: Str, day: Int = 7) -> Moment {
-  time.parse("2027-01-{day.zero_pad(2)}T{clock}:00Z") else panic("a test's time is invalid")
-}
-
-// Returns passes that are 95 minutes apart.
-fn orbits(
-  count: Size,
-  first: Moment,
-  length: Duration = 10m,
-  volume: Int = 6_000_000,
-) -> List<Contact> {
-  List.filled_by(count, n => {
-    Contact("north", "sat", first + 95m * n, first + 95m * n + length, volume)
-  })
-}
-
-fn base_log() -> List<Contact> { orbits(6, at("00:00")) }
+import ./setup { at, contact, network_of, orbit_log, orbits }
 
 fn rebuilt(before: Network) -> Network {
   var network = Network()
@@ -41,28 +21,26 @@ fn record(node: Str, volume: Int, duration: Duration) -> CapRecord {
   CapRecord { pair: Pair(node, "sat"), volume, duration }
 }
 
-test "a forgotten pass still caps predictions after a restart" {
-  var network = Network()
-  for seen in orbits(1, at("22:25", 6), 2m, 500_000) + base_log() { network.observe(seen) }
+test "a forgotten entry still caps predictions after a restart" {
+  var network = network_of([contact(at("22:25", 6), 2m, 500_000)] + orbit_log())
   expect network.cap_records().is_empty()
   expect network.forget_ended_by(at("00:00")) == 1
   expect network.cap_records() == [record("north", 500_000, 2m)]
   expect rebuilt(network).inferred_contacts() == orbits(48, at("09:30"), 2m, 500_000)
 }
 
-// Returns the base log with a record of 500,000 bytes in 2 minutes, given after this many entries.
+// Returns the orbit log with a record of 500,000 bytes in 2 minutes, given after this many entries.
 fn capped_network(logged_first: Size = 0) -> Network {
-  var network = Network()
-  for seen in base_log()[..logged_first] { network.observe(seen) }
+  var network = network_of(orbit_log()[..logged_first])
   network.add_cap_record("north", "sat", 500_000, 2m)
-  for seen in base_log()[logged_first..] { network.observe(seen) }
+  for seen in orbit_log()[logged_first..] { network.observe(seen) }
   network
 }
 
 test "a record caps predictions whenever it's given, and adds nothing to the log" {
   network = capped_network(each(0, 3, 6))
   expect network.inferred_contacts() == orbits(48, at("09:30"), 2m, 500_000)
-  expect network.observed_contacts() == base_log()
+  expect network.observed_contacts() == orbit_log()
   expect network.cap_records() == [record("north", 500_000, 2m)]
 }
 
@@ -77,8 +55,7 @@ test "a second record can only lower a cap, and its pair keeps its place" {
 
 test "a record that's better than the log raises no cap, however large it is" {
   (most, longest) = (Int.max_value(), Duration.from_ms(1 << 62))
-  var network = Network()
-  for seen in base_log() { network.observe(seen) }
+  var network = network_of(orbit_log())
   network.add_cap_record("north", "sat", most, longest)
   expect network.cap_records() == [record("north", most, longest)]
   expect network.inferred_contacts() == orbits(48, at("09:30"))
@@ -98,7 +75,7 @@ test "a record is refused as a contact would be, and then changes nothing" {
 test "pairs are listed in the order they first got a record, whether given or by forgetting" {
   var network = Network()
   for (node, clock) in [("west", "05:00"), ("south", "02:00"), ("east", "01:00")] {
-    network.observe(Contact(node, "sat", at(clock), at(clock) + 10m, 100))
+    network.observe(contact(at(clock), volume: 100, nodes: (node, "sat")))
   }
 
   expect network.forget_ended_by(at("03:00")) == 2
@@ -125,14 +102,14 @@ fn any_two_nodes(edit rng: random.Rng) -> (Text, Text) {
 fn change(edit network: Network, edit rng: random.Rng, today: Moment) {
   (a, b) = any_two_nodes(edit rng)
   start = today + 10m * (a.size + b.size) + 1us * rng.below(1000)
-  contact = Contact(a, b, start, start + 1h + 1us * rng.below(3_000_000_000), rng.below(1000))
+  drawn = contact(start, 1h + 1us * rng.below(3_000_000_000), rng.below(1000), (a, b))
   match rng.below(40) {
     0 => network.declare_storing(a)
     1 => network.declare_ground_station(a)
-    2..=4 => network.confirm(Contact { ..contact, end: contact.end + 24h })
+    2..=4 => network.confirm(Contact { ..drawn, end: drawn.end + 24h })
     5..=6 => _ = network.forget_ended_by(today - 24h * (2 + rng.below(4)))
-    7 => network.add_cap_record(a, b, contact.volume, contact.duration())
-    else => network.observe(contact)
+    7 => network.add_cap_record(a, b, drawn.volume, drawn.duration())
+    else => network.observe(drawn)
   }
 }
 

@@ -3,6 +3,7 @@
 
 import contacts { Bundle, Contact, Inference, Network, Route, Steadiness }
 import random
+import ./setup { at_micros }
 
 type Place = Int where 0 <= it < 5
 type Small = Int where 1 <= it <= 20
@@ -42,17 +43,15 @@ fn soonest(usable: [Contact], storing: [Text], bundle: Bundle) -> Int? {
   states.filter(state => state.node == bundle.destination).map(state => state.ready).min()
 }
 
-fn moment(micros: Int) -> Moment { Moment.epoch() + micros * 1us }
-
 fn Link.contact(self) -> Contact {
-  Contact("n{@a}", "n{@b}", moment(@start), moment(@start + @length), @volume)
+  Contact("n{@a}", "n{@b}", at_micros(@start), at_micros(@start + @length), @volume)
 }
 
 fn Job.bundle(self) -> Bundle {
   Bundle {
     source: "n{@source}",
     destination: "n{@destination}",
-    created: moment(@created),
+    created: at_micros(@created),
     size: @size,
   }
 }
@@ -148,7 +147,9 @@ fn chain_with_history(edit rng: random.Rng) -> Network {
     var start = rng.below(11)
     for _ in 0..3 + rng.below(3) {
       end = start + 5 + rng.below(4)
-      network.observe(Contact("n{a}", "n{a + 1}", moment(start), moment(end), 4 + rng.below(12)))
+      network.observe(
+        Contact("n{a}", "n{a + 1}", at_micros(start), at_micros(end), 4 + rng.below(12))
+      )
       start -= period + rng.below(5) / 4
     }
   }

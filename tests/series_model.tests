@@ -1,8 +1,9 @@
 // Compares a ground station's patterns and predictions with a slow model. Times are microseconds,
 // and most lie within one or two of a quarter hour, so that logs reach the ties and the rounding.
 
-import contacts { Bundle, Contact, Inference, Network, Pair, Pattern, Steadiness }
+import contacts { Bundle, Contact, Inference, Pair, Pattern, Steadiness }
 import random
+import ./setup { at_micros, network_of }
 
 const quarter = 900_000_000
 const hour = 4 * quarter
@@ -10,8 +11,6 @@ const hour = 4 * quarter
 data Span { start: Int, end: Int }
 
 fn Span.middle(self) -> Int { (@start + @end).floor_div(2) }
-
-fn moment(micros: Int) -> Moment { Moment.epoch() + micros * 1us }
 
 fn passes_in(log: [Contact], longest_dropout: Int) -> List<Span> {
   var passes = List<Span>()
@@ -84,7 +83,7 @@ fn model(
       pair: log[0].pair,
       period: period * 1us,
       passes: gaps.size + 1,
-      last_start: moment(latest.start),
+      last_start: at_micros(latest.start),
     })
 
     for n in 1..=options.days_ahead { starts.push(latest.middle() + n * period - length / 2) }
@@ -94,10 +93,10 @@ fn model(
     end = start + length
     if starts.count(other => other < end and start < other + length) > 1 {
       expected.overlapping += 1
-    } else if confirmed.any(one => one.start < moment(end) and moment(start) < one.end) {
+    } else if confirmed.any(one => one.start < at_micros(end) and at_micros(start) < one.end) {
       expected.replaced += 1
     } else {
-      expected.predictions.push(Contact("north", "sat", moment(start), moment(end), volume))
+      expected.predictions.push(Contact("north", "sat", at_micros(start), at_micros(end), volume))
     }
   }
 
@@ -107,7 +106,7 @@ fn model(
 fn entry_at(edit rng: random.Rng, quarters: Int, wobble: Int) -> Contact {
   start = quarters * quarter + rng.below(wobble)
   length = (if rng.below(10) == 0 { 2 } else { 1 }) * quarter + rng.below(wobble)
-  Contact("north", "sat", moment(start), moment(start + length), 1 + rng.below(1000))
+  Contact("north", "sat", at_micros(start), at_micros(start + length), 1 + rng.below(1000))
 }
 
 // Returns a few series that drift across each other, with stray and missing passes, shuffled. It
@@ -132,14 +131,6 @@ fn drifting_log(edit rng: random.Rng, days: Int, wobble: Int) -> List<Contact> {
   log
 }
 
-fn network_of(log: [Contact], confirmed: [Contact], stations: [Str]) -> Network {
-  var network = Network()
-  for seen in log { network.observe(seen) }
-  for promised in confirmed { network.confirm(promised) }
-  for node in stations { network.declare_ground_station(node) }
-  network
-}
-
 test "a station's patterns and predictions match the model for any options" {
   longest_dropout = each(0s, 1us, 15m)
   var rng = random.new(1), predicted = 0, lapsed = 0, overlapping = 0, replaced = 0
@@ -156,7 +147,8 @@ test "a station's patterns and predictions match the model for any options" {
     steadiness = Steadiness { min_passes: 3 + rng.below(2), tolerance_percent, longest_dropout }
     options = Inference { steadiness, passes_ahead: rng.below(3), days_ahead: rng.below(8) }
 
-    network = network_of(log, confirmed, [if rng.below(2) == 0 { "north" } else { "sat" }])
+    station = if rng.below(2) == 0 { "north" } else { "sat" }
+    network = network_of(log, confirmed, stations: [station])
     expected = model(log, confirmed, options)
     expect network.patterns(steadiness) == expected.patterns
     expect network.inferred_contacts(options) == expected.predictions
@@ -176,7 +168,7 @@ test "a station's patterns and predictions match the model for runs on either si
     days = 20 + rng.below(20)
     log = drifting_log(edit rng, days, 1000)
     options = Inference { steadiness: Steadiness { tolerance_percent: 6 } }
-    network = network_of(log, [], ["north"])
+    network = network_of(log, stations: ["north"])
     expected = model(log, [], options)
     expect network.patterns(options.steadiness) == expected.patterns
     expect network.inferred_contacts(options) == expected.predictions
@@ -197,9 +189,9 @@ test "declaring a station changes no confirmed route, and nothing about a pair w
       log += drifting_log(edit rng, 5, 2).map(seen => Contact { ..seen, pair })
     }
 
-    before = network_of(log, log, ["south"])
-    after = network_of(log, log, ["south", "north"])
-    bundle = Bundle { source: "north", destination: "south", created: moment(0), size: 1 }
+    before = network_of(log, log, stations: ["south"])
+    after = network_of(log, log, stations: ["south", "north"])
+    bundle = Bundle { source: "north", destination: "south", created: at_micros(0), size: 1 }
     expect after.route(bundle) == before.route(bundle)
     expect after.patterns().filter(one => others.has(one.pair))
       == before.patterns().filter(one => others.has(one.pair))
@@ -217,12 +209,17 @@ test "a station's patterns and predictions match the model as entries are forgot
   var rng = random.new(1), predicted = 0, capped = 0
   options = Inference { steadiness: Steadiness { min_passes: 3 } }
   for _ in 0..500 {
-    brief =
-      Contact("north", "sat", moment(-30 * hour), moment(-30 * hour + 1 + rng.below(hour)), 500)
+    brief = Contact(
+      "north",
+      "sat",
+      at_micros(-30 * hour),
+      at_micros(-30 * hour + 1 + rng.below(hour)),
+      500,
+    )
     whole = [brief] + drifting_log(edit rng, 6, 3)
-    var network = network_of(whole, [], ["north"])
+    var network = network_of(whole, stations: ["north"])
     for day in -2..2 {
-      until = moment((day * 96 + rng.below(96)) * quarter + rng.below(3))
+      until = at_micros((day * 96 + rng.below(96)) * quarter + rng.below(3))
       _ = network.forget_ended_by(until)
       log = whole.filter(seen => seen.end > until)
       expect network.observed_contacts() == log
@@ -243,7 +240,7 @@ test "five days of log keep a station's series, and 26 keep its predictions" {
   for _ in 0..100 {
     log = drifting_log(edit rng, 35, 1000)
     last_end = log.map(seen => seen.end).sorted()[log.size - 1]
-    var network = network_of(log, [], ["north"])
+    var network = network_of(log, stations: ["north"])
     (patterns, predictions) = (network.patterns(), network.inferred_contacts())
 
     expect network.forget_ended_by(last_end - 26 * 24h) > 0
