@@ -1,5 +1,5 @@
 import random
-import ./contact { Volume }
+import ./contact { Pair, Volume }
 import ./helpers { pass }
 
 const header = "node_a,node_b,start,end,bytes\n"
@@ -41,6 +41,27 @@ test "a bad row is refused with its line and the reason" {
   )
 
   expect complaint("{header}{good_row}{row}\n") == "line 3: {reason}"
+}
+
+test "a row with several faults is refused for its times, its bytes, and then as a contact" {
+  (early, late) = ("2027-01-07T00:00:00Z", "2027-01-07T00:10:00Z")
+  (row, reason) = each(
+    ("sat,sat,noon,later,lots", "start isn't an RFC 3339 time"),
+    ("sat,sat,{late},later,lots", "end isn't an RFC 3339 time"),
+    ("sat,sat,{late},{early},lots", "bytes isn't a whole number of 64 bits"),
+    ("sat,sat,{late},{early},-1", "a contact needs two different nodes"),
+    ("north,sat,{late},{early},-1", "a contact has to end after it starts"),
+  )
+
+  expect complaint("{header}{row}\n") == "line 2: {reason}"
+}
+
+test "spaces inside a cell's quotes are dropped, and those outside them are refused" {
+  rest = "2027-01-07T00:00:00Z,2027-01-07T00:10:00Z,6000000\n"
+  nodes = each("north, \"sat\",", "north,\"sat\" ,")
+  expect read_contacts("{header}{nodes}{rest}") fails ReadError { line: 2, .. }
+  expect read_contacts("{header}north,\" sat \",{rest}").map(one => one.pair)
+    == [Pair("north", "sat")]
 }
 
 test "broken CSV is refused with its line" {

@@ -1,8 +1,8 @@
 // Passes that were logged as several entries, because the link dropped out.
 
-import contacts { Contact, Dropout, Inference, Network, Steadiness }
+import contacts { CapRecord, Contact, Dropout, Inference, Network, Pair, Steadiness }
 import random
-import ./setup { at, bundle_for, contact, daily_log, network_of, orbit_log, orbits }
+import ./setup { at, bundle_for, contact, daily_log, network_of, orbit_log, orbits, pattern }
 
 // The 09:30 pass is five entries, a second apart.
 fn choppy_network() -> Network {
@@ -52,6 +52,21 @@ test "each entry of a pass is forgotten by itself" {
   var network = interrupted_network(10s)
   expect network.forget_ended_by(at("09:35")) == 7
   expect network.observed_contacts() == [contact(at("09:35") + 10s, 290s)]
+}
+
+test "forgetting a pass's first entry moves its start, and the entry that remains still caps" {
+  pieces = [contact(at("00:00"), 5m), contact(at("00:05") + 10s, 290s)]
+  var network = network_of(pieces + orbits(3, at("01:35")))
+  expect network.patterns() == [pattern(4, 95m, at("04:45"))]
+
+  expect network.forget_ended_by(at("00:05")) == 1
+  expect network.cap_records()
+    == [CapRecord { pair: Pair("north", "sat"), volume: 6_000_000, duration: 5m }]
+  expect network.patterns().is_empty()
+
+  network.observe(contact(at("06:20")))
+  expect network.patterns() == [pattern(4, 95m, at("06:20"))]
+  expect network.inferred_contacts() == orbits(48, at("07:55"), 290s)
 }
 
 test "a station's pass has its middle halfway through all of its entries" {

@@ -1,7 +1,7 @@
 // The ground station north sees sat, whose passes are predicted from one day to the next.
 
 import contacts { Contact, Inference, Network, Steadiness }
-import ./setup { at, bundle_for, contact, contacts_at, network_of, orbits, pattern }
+import ./setup { at, bundle_for, contact, contacts_at, daily_log, network_of, orbits, pattern }
 
 fn twice_daily_log() -> List<Contact> {
   contacts_at(["10:00", "11:36"], 1)
@@ -96,6 +96,18 @@ test "only a pair with exactly one ground station loses its single period" {
   expect network.inferred_contacts(Inference { days_ahead: 0 }) == expected
 }
 
+test "declaring a station ends the predictions of a pair that doesn't repeat daily" {
+  var network = network_of(List.filled_by(58, n => contact(at("00:00", 1) + 150m * n)))
+  expected = List.filled_by(48, n => contact(at("01:00") + 150m * n))
+  expect network.inferred_contacts() == expected
+
+  network.declare_ground_station("north")
+  expect network.patterns().is_empty() and network.inferred_contacts().is_empty()
+
+  network.declare_ground_station("sat")
+  expect network.inferred_contacts() == expected
+}
+
 // Returns a log whose first pass is at 10:00 on the 1st.
 fn log_with_gaps(gaps: [Duration]) -> List<Contact> {
   var log = contacts_at(["10:00"], 1)
@@ -178,4 +190,12 @@ test "a station's patterns come together at its pair's place, and other pairs ke
   [first, last] = network.patterns() else panic("both crosslinks are steady")
   network.declare_ground_station("north")
   expect network.patterns() == [first] + with_station(twice_daily_log()).patterns() + [last]
+}
+
+test "a daily prediction and another that start together come in the order of their pairs" {
+  crosslink = contacts_at(["03:16", "04:51", "06:26", "08:01"], 5, "relay")
+  (north, relay) = (contact(at("09:36", 5)), contact(at("09:36", 5), nodes: ("relay", "sat")))
+  options = Inference { passes_ahead: 1, days_ahead: 1 }
+  expect with_station(daily_log() + crosslink).inferred_contacts(options) == [north, relay]
+  expect with_station(crosslink + daily_log()).inferred_contacts(options) == [relay, north]
 }

@@ -2,7 +2,8 @@
 
 import contacts { Bundle, CapRecord, Contact, Inference, Network, Pair, Steadiness }
 import random
-import ./setup { at, contact, network_of, orbit_log, orbits }
+import time
+import ./setup { at, bundle_for, contact, daily_log, network_of, orbit_log, orbits }
 
 fn rebuilt(before: Network) -> Network {
   var network = Network()
@@ -44,6 +45,19 @@ test "a record caps predictions whenever it's given, and adds nothing to the log
   expect network.cap_records() == [record("north", 500_000, 2m)]
 }
 
+test "a record caps and centres a station's predictions, and leaves its pattern" {
+  var network = network_of(daily_log(), stations: ["north"])
+  patterns = network.patterns()
+  expect patterns.size == 1
+  expect network.inferred_contacts()
+    == [at("09:36", 5), at("09:30", 6), at("09:24", 7)].map(start => contact(start))
+
+  network.add_cap_record("sat", "north", 500_000, 2m)
+  expect network.inferred_contacts()
+    == [at("09:40", 5), at("09:34", 6), at("09:28", 7)].map(start => contact(start, 2m, 500_000))
+  expect network.patterns() == patterns
+}
+
 test "a second record can only lower a cap, and its pair keeps its place" {
   var network = capped_network()
   network.add_cap_record("south", "sat", 0, 1m)
@@ -70,6 +84,29 @@ test "a record is refused as a contact would be, and then changes nothing" {
   expect network.add_cap_record("south", "sat", 1, each(0s, -1us)) fails :no_duration
   expect network.cap_records() == capped_network().cap_records()
   expect network.inferred_contacts() == capped_network().inferred_contacts()
+}
+
+test "a record with several faults is refused for its nodes, then its duration, then its volume" {
+  var network = Network()
+  expect network.add_cap_record("", "", -1, 0s) fails :unnamed_node
+  expect network.add_cap_record("sat", "sat", -1, 0s) fails :same_node
+  expect network.add_cap_record("north", "sat", -1, 0s) fails :no_duration
+  expect network.add_cap_record("north", "sat", -1, 1s) fails :negative_volume
+  expect network.cap_records().is_empty()
+}
+
+test "a wrong entry and a cancelled contact are dropped by rebuilding without them" {
+  slip = contact(time.parse("2072-01-07T09:30:00Z") else panic("that's a valid time"))
+  wrong = network_of(orbit_log() + [slip], confirmed: [contact(at("08:30"))])
+  bundle = bundle_for("sat", at("08:20"))
+  expect wrong.patterns().is_empty()
+  expect wrong.route(bundle)?.arrival == at("08:30") + 30s
+  expect wrong.route_with_inferred(bundle)?.arrival == at("08:30") + 30s
+
+  mended = network_of(wrong.observed_contacts().filter(seen => seen != slip))
+  expect mended.inferred_contacts() == orbits(48, at("09:30"))
+  expect mended.route(bundle) is none
+  expect mended.route_with_inferred(bundle)?.arrival == at("09:30") + 30s
 }
 
 test "pairs are listed in the order they first got a record, whether given or by forgetting" {
