@@ -1,19 +1,19 @@
 import random
 import ./contact { Pair, Volume }
-import ./helpers { pass }
+import ./helpers { contact_between }
 
 const header = "node_a,node_b,start,end,bytes\n"
 const good_row = "ground,sat,1970-01-01T00:00:10Z,1970-01-01T00:01:00Z,500\n"
 
 test "each row is a contact" {
   expect read_contacts(header) == []
-  expect read_contacts("{header}{good_row}") == [pass("ground", "sat", 10, 60, 500)]
+  expect read_contacts("{header}{good_row}") == [contact_between("ground", "sat", 10, 60, 500)]
 }
 
 test "columns are found by name, and spaces, offsets and other columns are allowed" {
   text = "bytes, note, end, start, node_b, node_a\r\n"
     + "7,\"rain, heavy\", 1970-01-01T01:01:00+01:00, 1970-01-01T00:00:10Z, ground , sat\r\n"
-  expect read_contacts(text) == [pass("ground", "sat", 10, 60, 7)]
+  expect read_contacts(text) == [contact_between("ground", "sat", 10, 60, 7)]
 }
 
 fn complaint(text: Str) -> Text {
@@ -74,7 +74,8 @@ test "no text causes a panic" (text: Text) {
 }
 
 test "a byte order mark and empty lines are allowed, as a spreadsheet may write them" {
-  expect read_contacts("\u{feff}{header}\n{good_row}\n") == [pass("ground", "sat", 10, 60, 500)]
+  expect read_contacts("\u{feff}{header}\n{good_row}\n")
+    == [contact_between("ground", "sat", 10, 60, 500)]
 }
 
 test "a row that could be read in two ways is refused" {
@@ -123,7 +124,7 @@ test "every row reads back exactly, in order and even if it's a repeat" (
 test "other columns are ignored even if they share a name" {
   text = "node_a,snr,node_b,snr,start,end,bytes\n"
     + "ground,12,sat,9,1970-01-01T00:00:10Z,1970-01-01T00:01:00Z,500\n"
-  expect read_contacts(text) == [pass("ground", "sat", 10, 60, 500)]
+  expect read_contacts(text) == [contact_between("ground", "sat", 10, 60, 500)]
 }
 
 // What a column that isn't needed may be called, or hold.
@@ -155,7 +156,7 @@ test "no other columns change what's read, or let a needed one be repeated" (
   place: u8,
 ) {
   var added = extras.map(((at, name, cell)) => (at, "{name.spelled}", "{cell.spelled}"))
-  expect read_contacts(with_columns(added)) == [pass("ground", "sat", 10, 60, 500)]
+  expect read_contacts(with_columns(added)) == [contact_between("ground", "sat", 10, 60, 500)]
 
   added.push((place, "{each("node_a", "node_b", "start", " end", "bytes ")}", "7"))
   expect complaint(with_columns(added)) == "line 1: two columns have the same name"

@@ -1,4 +1,4 @@
-import ./helpers { pass }
+import ./helpers { contact_between }
 
 type Name = a | b | c
 
@@ -8,7 +8,7 @@ test "a pair's contacts are those that a search of the whole list finds" (
   var table = ContactTable.new(), added = List<Contact>(), pairs = List<Pair>()
   for (one, other, start) in entries {
     if one == other { continue }
-    contact = pass(one.name, other.name, start, Int(start) + 1)
+    contact = contact_between(one.name, other.name, start, Int(start) + 1)
     table.add(contact)
     added.push(contact)
     pairs.push_unique(contact.pair)

@@ -1,13 +1,16 @@
+// What the modules' own tests build their cases from. Times are in seconds since 1970.
+
 import ./contact { Contact }
 
-pub fn at(seconds: Int) -> Moment { Moment.from_seconds(seconds) }
+pub fn at_second(seconds: Int) -> Moment { Moment.from_seconds(seconds) }
 
-// Returns a contact whose times are in seconds.
-pub fn pass(a: Str, b: Str, start: Int, end: Int, volume: Int = 1000) -> Contact {
-  Contact(a, b, at(start), at(end), volume) catch e { panic("a test's contact is invalid: {e}") }
+pub fn contact_between(a: Str, b: Str, start: Int, end: Int, volume: Int = 1000) -> Contact {
+  Contact(a, b, at_second(start), at_second(end), volume) catch e {
+    panic("a test's contact is invalid: {e}")
+  }
 }
 
-// Returns passes of 100 s and 1000 bytes between "ground" and "sat".
-pub fn passes_at(starts: [Int]) -> List<Contact> {
-  starts.map(start => pass("ground", "sat", start, start + 100))
+// Returns contacts of 100 s and 1000 bytes between "ground" and "sat".
+pub fn contacts_from(starts: [Int]) -> List<Contact> {
+  starts.map(start => contact_between("ground", "sat", start, start + 100))
 }

@@ -1,13 +1,19 @@
-import ./helpers { at, pass, passes_at }
+import ./helpers { at_second, contact_between, contacts_from }
 
 fn period_of(starts: [Int], steadiness: Steadiness = Steadiness {}) -> Duration? {
-  find_pattern(passes_at(starts), steadiness)?.period
+  find_pattern(contacts_from(starts), steadiness)?.period
 }
 
 test "evenly spaced passes have a period, in whatever order they were logged" {
   starts = each([0, 1000, 2000, 3000], [2000, 0, 3000, 1000])
-  expected = Pattern { pair: Pair("ground", "sat"), period: 1000s, passes: 4, last_start: at(3000) }
-  expect find_pattern(passes_at(starts), Steadiness {}) == expected
+  expected = Pattern {
+    pair: Pair("ground", "sat"),
+    period: 1000s,
+    passes: 4,
+    last_start: at_second(3000),
+  }
+
+  expect find_pattern(contacts_from(starts), Steadiness {}) == expected
 }
 
 test "too few passes have no period" {
@@ -33,13 +39,13 @@ test "a missed pass breaks the period until enough new passes follow it" {
 }
 
 test "after a change of orbit, only the new period counts" {
-  pattern = find_pattern(passes_at([0, 1000, 2000, 3000, 4500, 6000, 7500]), Steadiness {})
+  pattern = find_pattern(contacts_from([0, 1000, 2000, 3000, 4500, 6000, 7500]), Steadiness {})
   expect pattern?.period == 1500s and pattern?.passes == 4
 }
 
 // Returns passes whose starts are these many seconds apart.
 fn passes_apart(gaps: [Int]) -> List<Contact> {
-  passes_at(List.filled_by(gaps.size + 1, count => gaps[..count].sum()))
+  contacts_from(List.filled_by(gaps.size + 1, count => gaps[..count].sum()))
 }
 
 test "the period follows the latest 24 gaps, and the pattern still counts the whole run" {
@@ -69,29 +75,34 @@ test "entries that overlap or touch are one pass" {
   expect period_of([0, 0, 1000, 1003, 2000, 2100, 3000]) == 1000s
   expect period_of([0, 0, 1000, 1000, 2000, 2000]) is none
 
-  covered = passes_at([200, 400, 600, 800]) + [pass("ground", "sat", 0, 1000)]
-  expect merge_entries(covered, each(0s, 10s)) == [Pass { start: at(0), end: at(1000) }]
+  covered = contacts_from([200, 400, 600, 800]) + [contact_between("ground", "sat", 0, 1000)]
+  expect merge_entries(covered, each(0s, 10s))
+    == [Pass { start: at_second(0), end: at_second(1000) }]
 }
 
 test "a pass ends with the last of its entries" {
-  expect merge_entries(passes_at([201, 100, 0, 250]), 0s)
-    == [Pass { start: at(0), end: at(200) }, Pass { start: at(201), end: at(350) }]
+  expect merge_entries(contacts_from([201, 100, 0, 250]), 0s) == [
+    Pass { start: at_second(0), end: at_second(200) },
+    Pass { start: at_second(201), end: at_second(350) },
+  ]
 }
 
 test "a dropout counts from the end of the pass so far, to the microsecond" {
   (late, count) = each((0us, 1), (1us, 2))
-  next = Contact("ground", "sat", at(110) + late, at(200), 1000)
-  expect merge_entries([pass("ground", "sat", 0, 100), pass("ground", "sat", 5, 6), next], 10s).size
-    == count
+  next = Contact("ground", "sat", at_second(110) + late, at_second(200), 1000)
+  expect merge_entries(
+    [contact_between("ground", "sat", 0, 100), contact_between("ground", "sat", 5, 6), next],
+    10s,
+  ).size == count
 }
 
 test "the longest dropout that there is joins the first moment to the last" {
-  history = passes_at([-576_460_752_303, 576_460_752_203])
+  history = contacts_from([-576_460_752_303, 576_460_752_203])
   expect merge_entries(history, Duration.from_ms(1 << 62)).size == 1
 }
 
 test "a pass's middle is rounded down, even before 1970" {
-  start = at(each(-5, 5))
+  start = at_second(each(-5, 5))
   (length, half) = each((1us, 0us), (2us, 1us), (3us, 1us))
   expect Pass { start, end: start + length }.middle() == start + half
 }

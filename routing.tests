@@ -1,8 +1,8 @@
-import ./helpers { at, pass }
+import ./helpers { at_second, contact_between }
 
 fn route_over(contacts: [Contact], created: Int, storing: [Node]) -> Route? {
   candidates = contacts.map(contact => Candidate { contact, basis: :confirmed })
-  bundle = Bundle { source: "a", destination: "z", created: at(created), size: 100 }
+  bundle = Bundle { source: "a", destination: "z", created: at_second(created), size: 100 }
   earliest_route(candidates, Set.of(storing), bundle)
 }
 
@@ -13,62 +13,76 @@ fn described(contacts: [Contact], created: Int = 0, storing: [Node] = []) -> Tex
 }
 
 test "a bundle waits at its source for as long as it takes" {
-  expect described([pass("z", "a", 9000, 9100)]) == "a>z 9000-9010"
+  expect described([contact_between("z", "a", 9000, 9100)]) == "a>z 9000-9010"
 }
 
 test "no hop starts before the bundle is created" {
-  expect described([pass("a", "z", 0, 100)], created: 40) == "a>z 40-50"
-  expect described([pass("a", "z", 0, 100)], created: 95) == "none"
+  expect described([contact_between("a", "z", 0, 100)], created: 40) == "a>z 40-50"
+  expect described([contact_between("a", "z", 0, 100)], created: 95) == "none"
 }
 
 test "a relay sends once it has the whole bundle" {
-  expect described([pass("a", "b", 0, 100), pass("b", "z", 0, 100)]) == "a>b 0-10, b>z 10-20"
+  expect described([contact_between("a", "b", 0, 100), contact_between("b", "z", 0, 100)])
+    == "a>b 0-10, b>z 10-20"
 }
 
 test "each hop starts before the previous contact ends" {
-  first = pass("a", "b", 0, 100)
-  expect described([first, pass("b", "z", 99, 199)]) == "a>b 0-10, b>z 99-109"
-  expect described([first, pass("b", "z", each(100, 150), 250)]) == "none"
+  first = contact_between("a", "b", 0, 100)
+  expect described([first, contact_between("b", "z", 99, 199)]) == "a>b 0-10, b>z 99-109"
+  expect described([first, contact_between("b", "z", each(100, 150), 250)]) == "none"
 }
 
 test "a bundle that arrives just as its contact ends can't go on, but a later one can" {
-  contacts: List<Contact> = [pass("a", "b", 0, 10, 100), pass("b", "z", 0, 100)]
+  contacts: List<Contact> = [
+    contact_between("a", "b", 0, 10, 100),
+    contact_between("b", "z", 0, 100),
+  ]
   expect described(contacts) == "none"
-  expect described(contacts + [pass("a", "b", 20, 120)]) == "a>b 20-30, b>z 30-40"
+  expect described(contacts + [contact_between("a", "b", 20, 120)]) == "a>b 20-30, b>z 30-40"
 }
 
 test "the route that arrives soonest wins, however many hops it has" {
-  contacts = [pass("a", "z", 50, 150), pass("a", "b", 0, 100), pass("b", "z", 0, 100)]
+  contacts = [
+    contact_between("a", "z", 50, 150),
+    contact_between("a", "b", 0, 100),
+    contact_between("b", "z", 0, 100),
+  ]
   expect described(contacts) == "a>b 0-10, b>z 10-20"
 }
 
 test "a contact that's too small is passed over" {
-  expect described([pass("a", "z", 0, 100, 99), pass("a", "z", 200, 300)]) == "a>z 200-210"
+  expect described([contact_between("a", "z", 0, 100, 99), contact_between("a", "z", 200, 300)])
+    == "a>z 200-210"
 }
 
 test "a route may return to a relay to catch a later contact" {
-  contacts = [pass("a", "b", 0, 100), pass("b", "c", 50, 550, 5000), pass("b", "z", 500, 600)]
+  contacts = [
+    contact_between("a", "b", 0, 100),
+    contact_between("b", "c", 50, 550, 5000),
+    contact_between("b", "z", 500, 600),
+  ]
   expect described(contacts) == "a>b 0-10, b>c 50-60, c>b 60-70, b>z 500-510"
 }
 
 test "a storing relay may send as its contact ends, or long after" {
   start = each(100, 1_000_000_000)
-  contacts = [pass("a", "b", 0, 100), pass("b", "z", start, start + 100)]
+  contacts = [contact_between("a", "b", 0, 100), contact_between("b", "z", start, start + 100)]
   expect described(contacts, storing: ["b"]) == "a>b 0-10, b>z {start}-{start + 10}"
 }
 
 test "a storing relay still needs the whole bundle before it sends" {
-  first = pass("a", "b", 0, 10, 100)
-  expect described([first, pass("b", "z", 0, 100)], storing: ["b"]) == "a>b 0-10, b>z 10-20"
-  expect described([first, pass("b", "z", -81, 19)], storing: ["b"]) == "none"
+  first = contact_between("a", "b", 0, 10, 100)
+  expect described([first, contact_between("b", "z", 0, 100)], storing: ["b"])
+    == "a>b 0-10, b>z 10-20"
+  expect described([first, contact_between("b", "z", -81, 19)], storing: ["b"]) == "none"
 }
 
 test "a route may return to a relay that doesn't store, from one that does" {
   contacts = [
-    pass("a", "b", 0, 100),
-    pass("b", "c", 50, 150),
-    pass("b", "c", 450, 550),
-    pass("b", "z", 500, 600),
+    contact_between("a", "b", 0, 100),
+    contact_between("b", "c", 50, 150),
+    contact_between("b", "c", 450, 550),
+    contact_between("b", "z", 500, 600),
   ]
 
   expect described(contacts) == "none"
@@ -78,10 +92,10 @@ test "a route may return to a relay that doesn't store, from one that does" {
 
 test "there's no route to or from an unknown node" {
   expect described([]) == "none"
-  expect described([pass(each("a", "z"), "b", 0, 100)]) == "none"
+  expect described([contact_between(each("a", "z"), "b", 0, 100)]) == "none"
 }
 
 test "a bundle that's created at its destination needs no hops" {
-  bundle = Bundle { source: "a", destination: "a", created: at(7), size: 1 }
-  expect earliest_route([], Set(), bundle) == Route { hops: [], arrival: at(7) }
+  bundle = Bundle { source: "a", destination: "a", created: at_second(7), size: 1 }
+  expect earliest_route([], Set(), bundle) == Route { hops: [], arrival: at_second(7) }
 }

@@ -1,4 +1,4 @@
-import ./helpers { at, pass, passes_at }
+import ./helpers { at_second, contact_between, contacts_from }
 
 const day = 86_400
 
@@ -15,55 +15,65 @@ test "a forerunner is within an hour of the usual gap, to the microsecond" {
     (24h + 45m + 1us, false),
   )
 
-  expect (find_forerunner([at(0), at(0) + gap], 1) == 0) == expected
-  expect find_forerunner([at(0), at(0) + gap], 0) is none
+  expect (find_forerunner([at_second(0), at_second(0) + gap], 1) == 0) == expected
+  expect find_forerunner([at_second(0), at_second(0) + gap], 0) is none
 }
 
 test "the nearer pass is the forerunner, and of two as near, the earlier" {
   (shift, expected) = each((-1us, 1), (0us, 1), (1us, 2))
-  middles = [at(-700), at(-600), at(600), at(700), at(0) + 23h + 45m + shift]
+  middles = [
+    at_second(-700),
+    at_second(-600),
+    at_second(600),
+    at_second(700),
+    at_second(0) + 23h + 45m + shift,
+  ]
   expect find_forerunner(middles, 4) == expected
 }
 
 test "passes at the first moment aren't taken for each other's forerunners" {
-  first = at(-576_460_752_304)
+  first = at_second(-576_460_752_304)
   middles = [first, first + 1m, first + 23h]
   expect List.filled_by(3, later => find_forerunner(middles, later)) == [none, none, 0]
 }
 
 test "a series is judged on its middles, however its starts wander" {
   halves = [50, 3050, 50, 3050]
-  history = List.filled_by(4, n => pass("ground", "sat", n * day - halves[n], n * day + halves[n]))
+  history = List.filled_by(
+    4,
+    n => contact_between("ground", "sat", n * day - halves[n], n * day + halves[n]),
+  )
   expect periods_of(history) == [24h]
 }
 
 test "two series may share earlier passes" {
-  history = passes_at([0, day, 2 * day, 3 * day - 300, 3 * day + 300])
+  history = contacts_from([0, day, 2 * day, 3 * day - 300, 3 * day + 300])
   expect periods_of(history) == [24h - 100s, 24h + 100s]
 }
 
 test "a series' period follows its latest 24 gaps, and its run counts every pass" {
   starts = List.filled_by(40, n => n * day + max(n - 27, 0) * 60)
-  found = live_series(passes_at(starts), 100s, Steadiness {})
+  found = live_series(contacts_from(starts), 100s, Steadiness {})
   expect found.map(series => series.run) == [Run { passes: 40, period: 24h + 30s }]
 }
 
 test "one unlogged pass restarts a series" {
-  expect periods_of(passes_at([0, 1, 2, 3, 5, 6, 7].map(n => n * day))) == []
-  expect periods_of(passes_at([0, 1, 2, 3, 5, 6, 7, 8].map(n => n * day))) == [24h]
+  expect periods_of(contacts_from([0, 1, 2, 3, 5, 6, 7].map(n => n * day))) == []
+  expect periods_of(contacts_from([0, 1, 2, 3, 5, 6, 7, 8].map(n => n * day))) == [24h]
 }
 
 test "a series lapses once a logged pass ends after its first prediction would start" {
   gap = each(day, day + 2700)
   (overrun, lapses) = each((0us, false), (1us, true))
-  long = Contact("ground", "sat", at(4 * gap - 30_000), at(4 * gap) + overrun, 1000)
-  expect periods_of(passes_at([0, gap, 2 * gap, 3 * gap]) + [long]).is_empty() == lapses
+  long = Contact("ground", "sat", at_second(4 * gap - 30_000), at_second(4 * gap) + overrun, 1000)
+  expect periods_of(contacts_from([0, gap, 2 * gap, 3 * gap]) + [long]).is_empty() == lapses
 }
 
 test "shorter predictions start later, so their series lapses later" {
   (shortest, lapses) = each((80s, false), (80s + 2us, true))
-  long = pass("ground", "sat", 4 * day - 30_000, 4 * day + 10)
-  expect periods_of(passes_at([0, day, 2 * day, 3 * day]) + [long], shortest).is_empty() == lapses
+  long = contact_between("ground", "sat", 4 * day - 30_000, 4 * day + 10)
+  expect periods_of(contacts_from([0, day, 2 * day, 3 * day]) + [long], shortest).is_empty()
+    == lapses
 }
 
 test "an empty history has no series" { expect periods_of([]) == [] }
