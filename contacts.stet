@@ -15,7 +15,8 @@ import ./inference {
   clear_of, is_no_better_than, is_on_daily_schedule, same_entries_same_schedule, is_on_schedule,
   is_within_history, is_worst_case, next_daily_passes, next_passes,
 }
-import ./periods { find_pattern, is_steady, logged_starts, same_entries_same_passes }
+import ./pass { logged_starts, same_entries_same_passes }
+import ./periods { find_pattern, is_steady }
 import ./routing { Candidate, earliest_route, is_possible }
 import ./series { Series, live_series, same_entries_same_series }
 
@@ -34,7 +35,7 @@ pub type Hop = hop.Hop
 pub type Route = routing.Route
 pub type PassCount = periods.PassCount
 pub type Percent = periods.Percent
-pub type Dropout = periods.Dropout
+pub type Dropout = pass.Dropout
 pub type Steadiness = periods.Steadiness
 pub type Pattern = periods.Pattern
 pub type Inference = inference.Inference

@@ -74,37 +74,6 @@ test "the mean of 24 gaps is rounded down to a microsecond" {
 test "entries that overlap or touch are one pass" {
   expect period_of([0, 0, 1000, 1003, 2000, 2100, 3000]) == 1000s
   expect period_of([0, 0, 1000, 1000, 2000, 2000]) is none
-
-  covered = contacts_from([200, 400, 600, 800]) + [contact_between("ground", "sat", 0, 1000)]
-  expect merge_entries(covered, each(0s, 10s))
-    == [Pass { start: at_second(0), end: at_second(1000) }]
-}
-
-test "a pass ends with the last of its entries" {
-  expect merge_entries(contacts_from([201, 100, 0, 250]), 0s) == [
-    Pass { start: at_second(0), end: at_second(200) },
-    Pass { start: at_second(201), end: at_second(350) },
-  ]
-}
-
-test "a dropout counts from the end of the pass so far, to the microsecond" {
-  (late, count) = each((0us, 1), (1us, 2))
-  next = Contact("ground", "sat", at_second(110) + late, at_second(200), 1000)
-  expect merge_entries(
-    [contact_between("ground", "sat", 0, 100), contact_between("ground", "sat", 5, 6), next],
-    10s,
-  ).size == count
-}
-
-test "the longest dropout that there is joins the first moment to the last" {
-  history = contacts_from([-576_460_752_303, 576_460_752_203])
-  expect merge_entries(history, Duration.from_ms(1 << 62)).size == 1
-}
-
-test "a pass's middle is rounded down, even before 1970" {
-  start = at_second(each(-5, 5))
-  (length, half) = each((1us, 0us), (2us, 1us), (3us, 1us))
-  expect Pass { start, end: start + length }.middle() == start + half
 }
 
 test "passes that are thousands of years apart don't overflow" {

@@ -3,10 +3,10 @@
 // about a day later.
 
 import ./contact { Contact, Pair }
-import ./periods {
-  Dropout, Pattern, Run, Steadiness, are_rising, find_run, logged_ends, logged_starts,
-  merge_entries, same_entries_same_passes,
+import ./pass {
+  Dropout, are_rising, logged_ends, logged_starts, merge_entries, same_entries_same_passes,
 }
+import ./periods { Pattern, Run, Steadiness, find_run }
 
 // A pass's middle comes this long after its forerunner's, give or take the leeway.
 const usual_gap = 23h + 45m
@@ -56,7 +56,7 @@ spec fn series_to(middles: [Moment], latest: Moment) -> [Moment] {
   series_to(middles, forerunner) + [latest]
 }
 
-// When the pass that's this many periods on would start, in microseconds, if it's centred.
+// When the prediction that's this many periods on would start, in microseconds, if it's centred.
 pub spec fn Series.start_after(self, periods: Int, duration: Duration) -> Int {
   @last_middle.micros() + periods * @run.period.micros() - duration.micros() / 2
 }
@@ -79,7 +79,7 @@ pub spec fn Series.is_live(
 }
 
 // Returns the steady series that haven't lapsed, earliest latest pass first. The history is one
-// pair's contacts, in any order, and shortest is how long its predictions last.
+// pair's entries, in any order, and shortest is how long its predictions last.
 pub fn live_series(history: [Contact], shortest: Duration, steadiness: Steadiness) -> List<Series> {
   require shortest > 0s
   claim every series: Series {
