@@ -6,16 +6,16 @@ pub module
 must only panic explicitly
 
 import ./caps { Caps, tightened, worst_of }
+import ./clashes { clear_of }
 import ./contact { are_apart, are_in_start_order }
 import ./contact_csv { read_contacts }
 import ./contact_table { ContactTable }
+import ./daily { daily_predictions, is_on_daily_schedule, same_entries_same_schedule }
 import ./forgotten { Forgotten }
 import ./hop
-import ./inference {
-  clear_of, is_no_better_than, is_on_daily_schedule, same_entries_same_schedule, is_on_schedule,
-  is_within_history, is_worst_case, next_daily_passes, next_passes,
-}
+import ./inference { is_no_better_than, is_within_history, is_worst_case }
 import ./pass { logged_starts, same_entries_same_passes }
+import ./periodic { is_on_schedule, periodic_predictions }
 import ./periods { find_pattern, is_steady }
 import ./routing { Candidate, earliest_route, is_possible }
 import ./series { Series, live_series, same_entries_same_series }
@@ -456,13 +456,13 @@ fn Network.infer_pair(self, pair: Pair, options: Inference) -> List<Contact> {
 
   if @is_daily(pair) {
     proof same_entries_same_schedule(history, @history_of(pair), worst, options)
-    return clear_of(next_daily_passes(history, worst, options), @confirmed.of_pair(pair))
+    return clear_of(daily_predictions(history, worst, options), @confirmed.of_pair(pair))
   }
 
   pattern = find_pattern(history, options.steadiness) else return []
   prove @has_pattern(pattern, options.steadiness) and pattern.pair == pair
-  passes = next_passes(history, worst, pattern, options.passes_ahead)
-  clear_of(passes, @confirmed.of_pair(pair))
+  predictions = periodic_predictions(history, worst, pattern, options.passes_ahead)
+  clear_of(predictions, @confirmed.of_pair(pair))
 }
 
 // Patterns and predictions depend on nothing that a network doesn't list, so a rebuild loses none.

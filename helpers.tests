@@ -1,5 +1,6 @@
 // What the modules' own tests build their cases from. Times are in seconds since 1970.
 
+import ./caps { Caps, tightened }
 import ./contact { Contact }
 
 pub fn at_second(seconds: Int) -> Moment { Moment.from_seconds(seconds) }
@@ -13,4 +14,10 @@ pub fn contact_between(a: Str, b: Str, start: Int, end: Int, volume: Int = 1000)
 // Returns contacts of 100 s and 1000 bytes between "ground" and "sat".
 pub fn contacts_from(starts: [Int]) -> List<Contact> {
   starts.map(start => contact_between("ground", "sat", start, start + 100))
+}
+
+pub fn caps_over(history: [Contact]) -> Caps {
+  var caps = tightened(none, history[0])
+  for seen in history { caps = tightened(caps, seen) }
+  caps
 }
