@@ -5,7 +5,7 @@ pub module
 
 must only panic explicitly
 
-import ./caps { Caps, tightened, worst_of }
+import ./caps { Caps, caps_set_by, tightened, worst_of }
 import ./clashes { clear_of }
 import ./contact { are_apart, are_in_start_order }
 import ./contact_csv { read_contacts }
@@ -282,7 +282,7 @@ fn Network.caps_of(self, pair: Pair, history: [Contact]) -> Caps? {
       at == 0 and @forgotten.of_pair(pair).is_empty()
     }
 
-    worst = tightened(worst, seen)
+    worst = tightened(worst, caps_set_by(seen))
   }
 
   worst

@@ -27,18 +27,18 @@ pub fn daily_predictions(history: [Contact], caps: Caps, options: Inference) -> 
   for at, series in live {
     invariant every due: Due {
       dues.has(due)
-        == (live[..at].has(due.series) and due.is_centred(limits.duration, options.days_ahead))
+        == (live[..at].has(due.series) and due.is_centred(caps.duration, options.days_ahead))
     }
 
     invariant are_distinct(dues)
 
-    dues.append(dues_of(series, limits.duration, options.days_ahead))
+    dues.append(dues_of(series, caps.duration, options.days_ahead))
   }
 
   dues.sort_by(due => due.start)
   prove every due: Due { dues.has(due) == due.is_predicted(history, caps, options) }
   prove every due in dues { due.start >= limits.last_end } by {
-    prove due.start.micros() >= due.series.start_after(1, limits.duration)
+    prove due.start.micros() >= due.series.start_after(1, caps.duration)
   }
 
   lone_predictions(dues, limits)
@@ -76,13 +76,13 @@ fn lone_predictions(dues: [Due], limits: Limits) -> List<Contact> {
   claim every predicted: Contact {
     result.has(predicted)
       == (limits.fits(predicted) and any due in dues {
-        due.start == predicted.start and is_alone(due, dues, limits.duration)
+        due.start == predicted.start and is_alone(due, dues, limits.caps.duration)
       })
   }
 
   claim are_in_start_order(result) and are_apart(result)
 
-  Limits { pair, volume, duration, .. } = limits
+  duration = limits.caps.duration
   var predictions = List<Contact>()
   for at, due in dues {
     invariant every predicted in predictions {
@@ -106,7 +106,7 @@ fn lone_predictions(dues: [Due], limits: Limits) -> List<Contact> {
     if end - start < duration { break }  // It would run past the last Moment that there is.
     if at > 0 and start - dues[at - 1].start < duration { continue }
     if at + 1 < dues.size and dues[at + 1].start < end { continue }
-    predictions.push(Contact { pair, start, end, volume })
+    predictions.push(Contact { pair: limits.pair, start, end, volume: limits.caps.volume })
   }
 
   predictions

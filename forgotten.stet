@@ -1,7 +1,7 @@
 // What's left of log entries once they're forgotten. A pair's worst pass caps its predictions for
 // ever, so its caps are kept, in the same space however many entries it had.
 
-import ./caps { Caps, tightened }
+import ./caps { Caps, caps_set_by, tightened }
 import ./contact { Contact, Pair, Volume }
 
 // The smallest volume and the shortest duration among a pair's forgotten entries.
@@ -33,7 +33,7 @@ pub spec fn Forgotten.of_pair(self, pair: Pair) -> [Contact] {
 pub fn Forgotten.add(edit self, seen: Contact) {
   claim @all() == (old self).all() + [seen]
 
-  @by_pair[seen.pair] = tightened(@by_pair.get(seen.pair), seen)
+  @by_pair[seen.pair] = tightened(@by_pair.get(seen.pair), caps_set_by(seen))
   @entries = proof_only(@entries + [seen])
 }
 

@@ -1,6 +1,6 @@
 // What the modules' own tests build their cases from. Times are in seconds since 1970.
 
-import ./caps { Caps, tightened }
+import ./caps { Caps, caps_set_by, tightened }
 import ./contact { Contact }
 
 pub fn at_second(seconds: Int) -> Moment { Moment.from_seconds(seconds) }
@@ -17,7 +17,7 @@ pub fn contacts_from(starts: [Int]) -> List<Contact> {
 }
 
 pub fn caps_over(history: [Contact]) -> Caps {
-  var caps = tightened(none, history[0])
-  for seen in history { caps = tightened(caps, seen) }
+  var caps = caps_set_by(history[0])
+  for seen in history { caps = tightened(caps, caps_set_by(seen)) }
   caps
 }

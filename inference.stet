@@ -1,8 +1,8 @@
 // The options for predicting, and the limits that every prediction keeps. Predictions are made in
 // periodic.stet and daily.stet.
 
-import ./caps { Caps }
-import ./contact { Contact, Pair, Volume }
+import ./caps { Caps, amounts_of }
+import ./contact { Contact, Pair }
 import ./periods { Steadiness }
 
 // A pair is predicted for passes_ahead periods after its last pass, and no further. Errors add up
@@ -14,39 +14,8 @@ pub data Inference {
   days_ahead: Size = 3,
 }
 
-// What a pair's caps and history allow a prediction: its volume, its duration and its earliest
-// start.
-pub data Limits { pair: Pair, volume: Volume, duration: Duration, last_end: Moment }
-  where duration > 0s
-
-// Whether a prediction comes after every entry of its pair, of which there's at least one,
-// and promises no more bytes and no more time than any of them.
-pub spec fn is_within_history(predicted: Contact, log: [Contact]) -> Bool {
-  (any seen in log { seen.pair == predicted.pair }) and every seen in log {
-    if seen.pair == predicted.pair {
-      predicted.volume <= seen.volume
-        and predicted.end - predicted.start <= seen.end - seen.start
-        and predicted.start >= seen.end
-    }
-  }
-}
-
-// Whether a prediction promises no more bytes and no more time than any of these entries that's of
-// its pair.
-pub spec fn is_no_better_than(predicted: Contact, entries: [Contact]) -> Bool {
-  every seen in entries {
-    if seen.pair == predicted.pair {
-      predicted.volume <= seen.volume and predicted.end - predicted.start <= seen.end - seen.start
-    }
-  }
-}
-
-// Whether a prediction has just its pair's caps, and comes after all of its history.
-pub spec fn is_worst_case(predicted: Contact, history: [Contact], caps: Caps) -> Bool {
-  is_within_history(predicted, history)
-    and predicted.volume == caps.volume
-    and predicted.end - predicted.start == caps.duration
-}
+// What a pair's caps and history allow a prediction. It can't start before the last entry's end.
+pub data Limits { pair: Pair, caps: Caps, last_end: Moment }
 
 // Returns none if the history is empty.
 pub fn limits_of(history: [Contact], caps: Caps) -> Limits? {
@@ -54,7 +23,7 @@ pub fn limits_of(history: [Contact], caps: Caps) -> Limits? {
   proved require every seen in history { seen.pair == history[0].pair }
   claim (result is none) == history.is_empty()
   claim if result is some(limits) {
-    limits.duration == caps.duration and any seen in history { seen.end == limits.last_end }
+    limits.caps == caps and any seen in history { seen.end == limits.last_end }
   }
 
   claim if result is some(limits) {
@@ -65,11 +34,31 @@ pub fn limits_of(history: [Contact], caps: Caps) -> Limits? {
   }
 
   last = try history.max_by(seen => seen.end)
-  Limits { pair: last.pair, volume: caps.volume, duration: caps.duration, last_end: last.end }
+  Limits { pair: last.pair, caps, last_end: last.end }
 }
 
 pub spec fn Limits.fits(self, predicted: Contact) -> Bool {
-  predicted.pair == @pair
-    and predicted.volume == @volume
-    and predicted.end - predicted.start == @duration
+  predicted.pair == @pair and amounts_of(predicted) == @caps
+}
+
+// Whether a prediction promises no more bytes and no more time than any of these entries that's of
+// its pair.
+pub spec fn is_no_better_than(predicted: Contact, entries: [Contact]) -> Bool {
+  every seen in entries {
+    if seen.pair == predicted.pair { amounts_of(predicted).are_at_most(amounts_of(seen)) }
+  }
+}
+
+// Whether a prediction's pair has entries in the log, and it's after them all and no better.
+pub spec fn is_within_history(predicted: Contact, log: [Contact]) -> Bool {
+  (any seen in log { seen.pair == predicted.pair })
+    and is_no_better_than(predicted, log)
+    and every seen in log {
+      if seen.pair == predicted.pair { predicted.start >= seen.end }
+    }
+}
+
+// Whether a prediction has just its pair's caps, and comes after all of its history.
+pub spec fn is_worst_case(predicted: Contact, history: [Contact], caps: Caps) -> Bool {
+  is_within_history(predicted, history) and amounts_of(predicted) == caps
 }

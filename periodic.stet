@@ -26,7 +26,7 @@ pub fn periodic_predictions(
     every i in 0..j { result[j].start - result[i].start >= pattern.period }
   }
 
-  Limits { pair, volume, duration, last_end } = limits_of(history, caps) else return []
+  Limits { pair, last_end, .. } = limits_of(history, caps) else return []
   var predictions = List<Contact>(), start = pattern.last_start
   for done in 0..passes_ahead {
     invariant start.micros() == pattern.last_start.micros() + done * pattern.period.micros()
@@ -42,11 +42,13 @@ pub fn periodic_predictions(
     }
 
     start += pattern.period
-    end = start + duration
-    if end - start < duration { break }  // It would run past the last Moment that there is.
+    end = start + caps.duration
+    if end - start < caps.duration { break }  // It would run past the last Moment that there is.
 
     // The last pass may have run on for longer than a period.
-    if start >= last_end { predictions.push(Contact { pair, start, end, volume }) }
+    if start >= last_end {
+      predictions.push(Contact { pair, start, end, volume: caps.volume })
+    }
   }
 
   predictions
