@@ -19,6 +19,7 @@ import ./periodic { is_on_schedule, periodic_predictions }
 import ./periods { find_pattern, is_steady }
 import ./routing { Candidate, earliest_route, is_possible }
 import ./series { Series, live_series, same_entries_same_series }
+import ./time_limits { first_moment }
 
 pub type Volume = contact.Volume
 
@@ -195,8 +196,7 @@ pub fn Network.add_cap_record(edit self, a: Str, b: Str, volume: Int, duration: 
   claim @ground_stations() == (old self).ground_stations()
 
   // An entry's times are forgotten with it. From the first Moment, even the longest duration fits.
-  start = Moment.epoch() - (1 << 59) * 1us
-  @forgotten.add(Contact(a, b, start, start + duration, volume))
+  @forgotten.add(Contact(a, b, first_moment, first_moment + duration, volume))
 }
 
 // Declares that a node stores bundles, in any amount and for any time. It needn't have any contacts

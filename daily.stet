@@ -5,6 +5,7 @@ import ./caps { Caps }
 import ./contact { Contact, are_apart, are_in_start_order }
 import ./inference { Inference, Limits, is_worst_case, limits_of }
 import ./series { Series, live_series, same_entries_same_series }
+import ./time_limits { first_moment, last_moment }
 
 // A start that a series predicts. Two series may predict the same one.
 data Due { series: Series, start: Moment }
@@ -46,7 +47,8 @@ pub fn daily_predictions(history: [Contact], caps: Caps, options: Inference) -> 
 
 // Each prediction is centred a whole number of periods after the series' latest middle.
 fn dues_of(series: Series, duration: Duration, days_ahead: Size) -> List<Due> {
-  proved require series.run.period > 0s and series.start_after(1, duration) >= -(1 << 59)
+  proved require series.run.period > 0s
+  proved require series.start_after(1, duration) >= first_moment.micros()
   claim every due: Due {
     result.has(due) == (due.series == series and due.is_centred(duration, days_ahead))
   }
@@ -55,7 +57,8 @@ fn dues_of(series: Series, duration: Duration, days_ahead: Size) -> List<Due> {
 
   var dues = List<Due>(), micros = series.last_middle.micros() - duration.micros() / 2
   for done in 0..days_ahead {
-    invariant micros == series.start_after(done, duration) and -(1 << 61) <= micros <= 1 << 61
+    invariant micros == series.start_after(done, duration)
+    invariant done == 0 or first_moment.micros() <= micros <= last_moment.micros()
 
     micros += series.run.period.micros()
     start = Moment.checked_from_micros(micros) else break

@@ -1,4 +1,4 @@
-import ./helpers { at_second, caps_over, contacts_from }
+import ./helpers { at_second, caps_over, contacts_from, last_second }
 import ./periods { Run }
 
 const day = 86_400
@@ -41,13 +41,12 @@ test "a daily prediction that's left out for one overlap still rules out another
 
 test "daily predictions stop at the end of time, however many are asked for" {
   (room, count) = each((100, 2), (99, 1), (-1, 1))
-  first = 576_460_752_303 - day - room
+  first = last_second - day - room
   expect next_daily(series_due(first, day), 1 << 56) == contacts_from([first, first + day][..count])
 }
 
 test "a daily prediction that runs past the end of time still rules out one that it overlaps" {
-  last = 576_460_752_303
   (early, count) = each((149, 0), (150, 1))
-  history = series_due(last - 50, day) + series_due(last - early, day - 1200)
-  expect next_daily(history, 1) == contacts_from([last - early][..count])
+  history = series_due(last_second - 50, day) + series_due(last_second - early, day - 1200)
+  expect next_daily(history, 1) == contacts_from([last_second - early][..count])
 }

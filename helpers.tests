@@ -2,6 +2,10 @@
 
 import ./caps { Caps, caps_set_by, tightened }
 import ./contact { Contact }
+import ./time_limits { last_moment }
+
+// The last whole second that there is.
+pub const last_second = last_moment.seconds()
 
 pub fn at_second(seconds: Int) -> Moment { Moment.from_seconds(seconds) }
 

@@ -1,4 +1,4 @@
-import ./helpers { at_second, contact_between }
+import ./helpers { at_second, contact_between, last_second }
 
 // The contact moves 10 bytes a second, from 100 s to 200 s.
 fn times(from: Str, ready: Int, size: BundleSize) -> (Moment, Moment)? {
@@ -36,6 +36,6 @@ test "transfer times are rounded up, and the largest numbers don't overflow" {
   expect transfer_time(contact_between("a", "b", 0, 1, 3), 1) == 333_334us
   expect transfer_time(contact_between("a", "b", 0, 1, most), 1) == 1us
 
-  ages = contact_between("a", "b", -576_460_752_303, 576_460_752_303, most)
+  ages = contact_between("a", "b", -last_second, last_second, most)
   expect transfer_time(ages, most) == ages.duration()
 }

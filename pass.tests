@@ -1,4 +1,5 @@
-import ./helpers { at_second, contact_between, contacts_from }
+import ./helpers { at_second, contact_between, contacts_from, last_second }
+import ./time_limits { first_moment, last_moment }
 
 test "entries that lie inside another are part of its pass" {
   covered = contacts_from([200, 400, 600, 800]) + [contact_between("ground", "sat", 0, 1000)]
@@ -21,8 +22,8 @@ test "a dropout counts from the end of the pass so far, to the microsecond" {
 }
 
 test "the longest dropout that there is joins the first moment to the last" {
-  history = contacts_from([-576_460_752_303, 576_460_752_203])
-  expect merge_entries(history, Duration.from_ms(1 << 62)).size == 1
+  history = contacts_from([-last_second, last_second - 100])
+  expect merge_entries(history, last_moment - first_moment).size == 1
 }
 
 test "a pass's middle is rounded down, even before 1970" {

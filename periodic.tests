@@ -1,4 +1,4 @@
-import ./helpers { caps_over, contact_between, contacts_from }
+import ./helpers { caps_over, contact_between, contacts_from, last_second }
 import ./periods { Steadiness, find_pattern }
 
 fn next(history: [Contact], passes_ahead: Size) -> List<Contact> {
@@ -55,13 +55,11 @@ test "a prediction may start just as the last logged pass ends" {
 }
 
 test "predictions stop at the end of time" {
-  last = 576_460_752_303
-  history = contacts_from([last - 4500, last - 3500, last - 2500, last - 1500])
-  expect next(history, 48) == contacts_from([last - 500])
+  history = contacts_from([4500, 3500, 2500, 1500].map(early => last_second - early))
+  expect next(history, 48) == contacts_from([last_second - 500])
 }
 
 test "a prediction that the end of time would cut short is dropped, as it would be too fast" {
-  last = 576_460_752_303
-  history = contacts_from([last - 4050, last - 3050, last - 2050, last - 1050])
+  history = contacts_from([4050, 3050, 2050, 1050].map(early => last_second - early))
   expect next(history, 48) == []
 }

@@ -7,6 +7,7 @@ import ./pass {
   Dropout, are_rising, logged_ends, logged_starts, merge_entries, same_entries_same_passes,
 }
 import ./periods { Pattern, Run, Steadiness, find_run }
+import ./time_limits { first_moment }
 
 // A pass's middle comes this long after its forerunner's, give or take the leeway.
 const usual_gap = 23h + 45m
@@ -43,7 +44,7 @@ spec fn is_forerunner(middles: [Moment], earlier: Moment, later: Moment) -> Bool
 
 // A middle and its forerunners as far as they go, from first to last.
 spec fn series_to(middles: [Moment], latest: Moment) -> [Moment] {
-  decreases latest.micros() + (1 << 59)
+  decreases latest.micros() - first_moment.micros()
   claim result.size > 0 and result[result.size - 1] == latest
   claim every at, middle in result {
     0 <= (latest - middle).micros() <= (result.size - 1 - at) * (24h + 45m).micros()

@@ -32,8 +32,7 @@ test "the nearer pass is the forerunner, and of two as near, the earlier" {
 }
 
 test "passes at the first moment aren't taken for each other's forerunners" {
-  first = at_second(-576_460_752_304)
-  middles = [first, first + 1m, first + 23h]
+  middles = [first_moment, first_moment + 1m, first_moment + 23h]
   expect List.filled_by(3, later => find_forerunner(middles, later)) == [none, none, 0]
 }
 
