@@ -55,9 +55,16 @@ pub fn Contact.new(a: Str, b: Str, start: Moment, end: Moment, volume: Int) -> C
   }
 
   pair = Pair(a, b)
-  if end <= start { fail :no_duration }
-  if volume < 0 { fail :negative_volume }
+  check_amounts(volume, end - start)
   Contact { pair, start, end, volume }
+}
+
+// Refuses a volume or a duration that no contact, and so no record, could have.
+pub fn check_amounts(volume: Int, duration: Duration) fails ContactError {
+  claim fails == (duration <= 0s or volume < 0)
+
+  if duration <= 0s { fail :no_duration }
+  if volume < 0 { fail :negative_volume }
 }
 
 pub fn Contact.duration(self) -> Duration { @end - @start }

@@ -7,11 +7,11 @@ must only panic explicitly
 
 import ./caps { Caps, caps_set_by, tightened, worst_of }
 import ./clashes { clear_of }
-import ./contact { are_apart, are_in_start_order }
+import ./contact { are_apart, are_in_start_order, check_amounts }
 import ./contact_csv { read_contacts }
 import ./contact_table { ContactTable }
 import ./daily { daily_predictions, is_on_daily_schedule, same_entries_same_schedule }
-import ./forgotten { Forgotten }
+import ./forgotten { Forgotten, record_of }
 import ./hop
 import ./inference { is_no_better_than, is_within_history, is_worst_case }
 import ./pass { logged_starts, same_entries_same_passes }
@@ -19,7 +19,6 @@ import ./periodic { is_on_schedule, periodic_predictions }
 import ./periods { find_pattern, is_steady }
 import ./routing { Candidate, earliest_route, is_possible }
 import ./series { Series, live_series, same_entries_same_series }
-import ./time_limits { first_moment }
 
 pub type Volume = contact.Volume
 
@@ -154,7 +153,7 @@ pub fn Network.forget_ended_by(edit self, moment: Moment) -> Size {
   // A new table gives the old one's memory back, and lists pairs by their first remaining entry.
   var kept = ContactTable()
   for seen in @observed.all() {
-    if seen.end <= moment { @forgotten.add(seen) } else { kept.add(seen) }
+    if seen.end <= moment { @forgotten.add_entry(seen) } else { kept.add(seen) }
   }
 
   @observed = kept
@@ -195,8 +194,9 @@ pub fn Network.add_cap_record(edit self, a: Str, b: Str, volume: Int, duration: 
   claim @storing_nodes() == (old self).storing_nodes()
   claim @ground_stations() == (old self).ground_stations()
 
-  // An entry's times are forgotten with it. From the first Moment, even the longest duration fits.
-  @forgotten.add(Contact(a, b, first_moment, first_moment + duration, volume))
+  pair = Pair(a, b)
+  check_amounts(volume, duration)
+  @forgotten.add_record(pair, Caps { volume, duration })
 }
 
 // Declares that a node stores bundles, in any amount and for any time. It needn't have any contacts
@@ -487,13 +487,11 @@ pub proof fn same_lists_same_predictions(one: Network, other: Network) {
     worst_of(one.ever_logged(pair)) == worst_of(other.ever_logged(pair))
   } by {
     if worst_of(one.forgotten.of_pair(pair)) is some(worst) {
-      prove one.cap_records()
-        .has(CapRecord { pair, volume: worst.volume, duration: worst.duration })
+      prove one.cap_records().has(record_of(pair, worst))
     }
 
     if worst_of(other.forgotten.of_pair(pair)) is some(worst) {
-      prove other.cap_records()
-        .has(CapRecord { pair, volume: worst.volume, duration: worst.duration })
+      prove other.cap_records().has(record_of(pair, worst))
     }
 
     prove worst_of(one.forgotten.of_pair(pair)) == worst_of(other.forgotten.of_pair(pair))
