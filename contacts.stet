@@ -1,38 +1,36 @@
 // Predicts the contacts of a delay-tolerant network from a log of past ones, and plans routes for
-// bundles.
+// bundles. This file has every public call, each with the claims that are proved of it.
+//
+// An entry is one contact in the log. A pass is one or more entries of a pair that overlap, or have
+// only dropouts between them. A prediction is a contact that's inferred from the passes.
 
 pub module
 
 must only panic explicitly
 
-import ./caps { Caps, caps_set_by, tightened, worst_of }
-import ./clashes { clear_of }
+part contacts_terms     // What the terms in the claims mean.
+part contacts_workings  // How patterns and predictions are put together.
+part proofs/contacts
+
+import ./caps { Caps }
 import ./contact { are_apart, are_in_start_order, check_amounts }
 import ./contact_csv { read_contacts }
 import ./contact_table { ContactTable }
-import ./daily { daily_predictions, is_on_daily_schedule, same_entries_same_schedule }
-import ./forgotten { Forgotten, record_of }
+import ./forgotten { Forgotten }
 import ./hop
-import ./inference { is_no_better_than, is_within_history, is_worst_case }
-import ./pass { logged_starts, same_entries_same_passes }
-import ./periodic { is_on_schedule, periodic_predictions }
-import ./periods { find_pattern, is_steady }
-import ./routing { Candidate, earliest_route, is_possible }
-import ./series { Series, live_series, same_entries_same_series }
-
-pub type Volume = contact.Volume
+import ./inference { is_no_better_than, is_within_history }
+import ./pass
+import ./periods
+import ./routing { candidates_for, earliest_route, is_possible }
 
 pub type Node = contact.Node
 pub type Pair = contact.Pair
+pub type Volume = contact.Volume
 pub type Contact = contact.Contact
 pub type ContactError = contact.ContactError
-pub type CapRecord = forgotten.CapRecord
 pub type ReadError = contact_csv.ReadError
-pub type BundleSize = hop.BundleSize
-pub type Bundle = hop.Bundle
-pub type Basis = hop.Basis
-pub type Hop = hop.Hop
-pub type Route = routing.Route
+pub type CapRecord = forgotten.CapRecord
+
 pub type PassCount = periods.PassCount
 pub type Percent = periods.Percent
 pub type Dropout = pass.Dropout
@@ -40,7 +38,13 @@ pub type Steadiness = periods.Steadiness
 pub type Pattern = periods.Pattern
 pub type Inference = inference.Inference
 
-// What's known of a network: the passes that were seen, the caps of those that were forgotten, the
+pub type BundleSize = hop.BundleSize
+pub type Bundle = hop.Bundle
+pub type Basis = hop.Basis
+pub type Hop = hop.Hop
+pub type Route = routing.Route
+
+// What's known of a network: the entries in its log, the caps of those that were forgotten, the
 // future contacts that an operator has confirmed, the nodes that store bundles, and those that are
 // ground stations.
 pub type Network {
@@ -68,21 +72,9 @@ pub fn Network.new() -> Network {
   }
 }
 
-pub fn Network.observed_contacts(self) -> [Contact] { @observed.all() }
+// --- The log ---
 
-// Every entry that has been taken out of the log, and one that stands for each record that was
-// given. A network doesn't store them.
-pub spec fn Network.forgotten_contacts(self) -> [Contact] { @forgotten.all() }
-
-pub fn Network.confirmed_contacts(self) -> [Contact] { @confirmed.all() }
-
-// Returns the nodes that store bundles, in the order they were first declared.
-pub fn Network.storing_nodes(self) -> List<Node> { @storing.keys() }
-
-// Returns the ground stations, in the order they were first declared.
-pub fn Network.ground_stations(self) -> List<Node> { @stations.keys() }
-
-// Logs a pass that was seen. Passes may be logged in any order.
+// Logs an entry. Entries may be logged in any order.
 pub fn Network.observe(edit self, take seen: Contact) {
   claim @observed_contacts() == (old self).observed_contacts() + [old seen]
   claim @confirmed_contacts() == (old self).confirmed_contacts()
@@ -92,17 +84,7 @@ pub fn Network.observe(edit self, take seen: Contact) {
   @observed.add(seen)
 }
 
-// Records a contact that an operator has confirmed.
-pub fn Network.confirm(edit self, take promised: Contact) {
-  claim @confirmed_contacts() == (old self).confirmed_contacts() + [old promised]
-  claim @observed_contacts() == (old self).observed_contacts()
-  claim @storing_nodes() == (old self).storing_nodes()
-  claim @ground_stations() == (old self).ground_stations()
-
-  @confirmed.add(promised)
-}
-
-// Logs each row of a CSV text as a pass that was seen. If a row is bad, none is logged.
+// Logs each row of a CSV text as an entry. If a row is bad, none is logged.
 pub fn Network.observe_csv(edit self, text: Str) fails ReadError {
   claim if fails { identical(self, old self) }
   claim if succeeds {
@@ -114,6 +96,21 @@ pub fn Network.observe_csv(edit self, text: Str) fails ReadError {
   claim @ground_stations() == (old self).ground_stations()
 
   for seen in read_contacts(text) { @observe(seen) }
+}
+
+// Returns the entries that are still in the log, in the order they were logged.
+pub fn Network.observed_contacts(self) -> [Contact] { @observed.all() }
+
+// --- Confirmed contacts ---
+
+// Records a contact that an operator has confirmed.
+pub fn Network.confirm(edit self, take promised: Contact) {
+  claim @confirmed_contacts() == (old self).confirmed_contacts() + [old promised]
+  claim @observed_contacts() == (old self).observed_contacts()
+  claim @storing_nodes() == (old self).storing_nodes()
+  claim @ground_stations() == (old self).ground_stations()
+
+  @confirmed.add(promised)
 }
 
 // Confirms each row of a CSV text. If a row is bad, none is confirmed.
@@ -129,6 +126,67 @@ pub fn Network.confirm_csv(edit self, text: Str) fails ReadError {
 
   for promised in read_contacts(text) { @confirm(promised) }
 }
+
+// Returns the confirmed contacts, in the order they were confirmed.
+pub fn Network.confirmed_contacts(self) -> [Contact] { @confirmed.all() }
+
+// --- Declarations ---
+
+// Declares that a node stores bundles, in any amount and for any time. It needn't have any contacts
+// yet, and declaring it again changes nothing.
+pub fn Network.declare_storing(edit self, node: Str) fails ContactError {
+  spec before = (old self).storing_nodes()
+
+  claim fails == node.is_empty()
+  claim @storing_nodes() == if fails or before.has(node) { before } else { before + [node] }
+  claim @observed_contacts() == (old self).observed_contacts()
+  claim @confirmed_contacts() == (old self).confirmed_contacts()
+  claim @ground_stations() == (old self).ground_stations()
+
+  if node.is_empty() { fail :unnamed_node }
+  @storing.add(node)
+}
+
+// Returns the nodes that store bundles, in the order they were first declared.
+pub fn Network.storing_nodes(self) -> List<Node> { @storing.keys() }
+
+// Declares that a node is a ground station. It needn't have any contacts yet, and declaring it
+// again changes nothing.
+pub fn Network.declare_ground_station(edit self, node: Str) fails ContactError {
+  spec before = (old self).ground_stations()
+
+  claim fails == node.is_empty()
+  claim @ground_stations() == if fails or before.has(node) { before } else { before + [node] }
+  claim @observed_contacts() == (old self).observed_contacts()
+  claim @confirmed_contacts() == (old self).confirmed_contacts()
+  claim @storing_nodes() == (old self).storing_nodes()
+
+  // It changes no route over confirmed contacts, and no pattern or prediction of another pair.
+  claim every bundle: Bundle { @route(bundle) == (old self).route(bundle) }
+  claim every steadiness: Steadiness {
+    every pattern: Pattern {
+      if pattern.pair.first != node and pattern.pair.second != node {
+        @has_pattern(pattern, steadiness) == (old self).has_pattern(pattern, steadiness)
+      }
+    }
+  }
+
+  claim every options: Inference {
+    every predicted: Contact {
+      if predicted.pair.first != node and predicted.pair.second != node {
+        @predicts(predicted, options) == (old self).predicts(predicted, options)
+      }
+    }
+  }
+
+  if node.is_empty() { fail :unnamed_node }
+  @stations.add(node)
+}
+
+// Returns the ground stations, in the order they were first declared.
+pub fn Network.ground_stations(self) -> List<Node> { @stations.keys() }
+
+// --- Forgetting, and the records that it leaves ---
 
 // Forgets each log entry that ended at or before this moment, and returns how many there were.
 // They still count toward their pair's smallest volume and shortest duration.
@@ -199,114 +257,7 @@ pub fn Network.add_cap_record(edit self, a: Str, b: Str, volume: Int, duration: 
   @forgotten.add_record(pair, Caps { volume, duration })
 }
 
-// Declares that a node stores bundles, in any amount and for any time. It needn't have any contacts
-// yet, and declaring it again changes nothing.
-pub fn Network.declare_storing(edit self, node: Str) fails ContactError {
-  spec before = (old self).storing_nodes()
-
-  claim fails == node.is_empty()
-  claim @storing_nodes() == if fails or before.has(node) { before } else { before + [node] }
-  claim @observed_contacts() == (old self).observed_contacts()
-  claim @confirmed_contacts() == (old self).confirmed_contacts()
-  claim @ground_stations() == (old self).ground_stations()
-
-  if node.is_empty() { fail :unnamed_node }
-  @storing.add(node)
-}
-
-// Declares that a node is a ground station. It needn't have any contacts yet, and declaring it
-// again changes nothing.
-pub fn Network.declare_ground_station(edit self, node: Str) fails ContactError {
-  spec before = (old self).ground_stations()
-
-  claim fails == node.is_empty()
-  claim @ground_stations() == if fails or before.has(node) { before } else { before + [node] }
-  claim @observed_contacts() == (old self).observed_contacts()
-  claim @confirmed_contacts() == (old self).confirmed_contacts()
-  claim @storing_nodes() == (old self).storing_nodes()
-
-  // It changes no route over confirmed contacts, and no pattern or prediction of another pair.
-  claim every bundle: Bundle { @route(bundle) == (old self).route(bundle) }
-  claim every steadiness: Steadiness {
-    every pattern: Pattern {
-      if pattern.pair.first != node and pattern.pair.second != node {
-        @has_pattern(pattern, steadiness) == (old self).has_pattern(pattern, steadiness)
-      }
-    }
-  }
-
-  claim every options: Inference {
-    every predicted: Contact {
-      if predicted.pair.first != node and predicted.pair.second != node {
-        @predicts(predicted, options) == (old self).predicts(predicted, options)
-      }
-    }
-  }
-
-  if node.is_empty() { fail :unnamed_node }
-  @stations.add(node)
-}
-
-pub spec fn Network.has_one_station(self, pair: Pair) -> Bool {
-  @ground_stations().has(pair.first) != @ground_stations().has(pair.second)
-}
-
-// Whether the pair has exactly one ground station, and so is predicted by daily series.
-fn Network.is_daily(self, pair: Pair) -> Bool {
-  claim result == @has_one_station(pair)
-
-  @stations.has(pair.first) != @stations.has(pair.second)
-}
-
-pub spec fn Network.history_of(self, pair: Pair) -> [Contact] {
-  @observed_contacts().filter(seen => seen.pair == pair)
-}
-
-// Every entry that was ever logged for a pair, whether or not it has been forgotten.
-spec fn Network.ever_logged(self, pair: Pair) -> [Contact] {
-  @forgotten.of_pair(pair) + @history_of(pair)
-}
-
-// Returns the smallest volume and the shortest duration that were ever logged for a pair. The
-// history is its entries that are still in the log.
-fn Network.caps_of(self, pair: Pair, history: [Contact]) -> Caps? {
-  proved require every seen in history { @history_of(pair).has(seen) }
-  proved require every seen in @history_of(pair) { history.has(seen) }
-  claim result == worst_of(@ever_logged(pair))
-
-  var worst = @forgotten.caps_of(pair)
-  for at, seen in history {
-    invariant if worst is some(caps) {
-      caps.are_worst_of(@forgotten.of_pair(pair) + history[..at])
-    } else {
-      at == 0 and @forgotten.of_pair(pair).is_empty()
-    }
-
-    worst = tightened(worst, caps_set_by(seen))
-  }
-
-  worst
-}
-
-pub spec fn Network.is_steady_pair(self, pair: Pair, steadiness: Steadiness) -> Bool {
-  is_steady(logged_starts(@history_of(pair), steadiness.longest_dropout), steadiness)
-}
-
-// Whether the log shows that the pattern's pair is steady, with just this period. If the pair has
-// exactly one ground station, it's one of its series that has to be steady, and not have lapsed.
-pub spec fn Network.has_pattern(self, pattern: Pattern, steadiness: Steadiness) -> Bool {
-  history = @history_of(pattern.pair)
-  if @has_one_station(pattern.pair) {
-    worst_of(@ever_logged(pattern.pair)) is some(worst) and any series: Series {
-      series.is_live(history, worst.duration, steadiness)
-        and pattern.period == series.run.period
-        and pattern.passes == series.run.passes
-        and pattern.last_start == series.last_start
-    }
-  } else {
-    pattern.describes(logged_starts(history, steadiness.longest_dropout), steadiness)
-  }
-}
+// --- Patterns and predictions ---
 
 // Returns the pairs whose passes repeat with a steady period, in the order of their first entries
 // in the log. A pair with exactly one ground station has a pattern for each steady daily series
@@ -321,79 +272,12 @@ pub fn Network.patterns(self, steadiness: Steadiness = Steadiness {}) -> List<Pa
     }
   }
 
-  var found = List<Pattern>()
-  pairs = @observed.all_pairs()
-  for at, pair in pairs {
-    invariant every pattern: Pattern {
-      found.has(pattern) == (pairs[..at].has(pattern.pair) and @has_pattern(pattern, steadiness))
-    }
-
-    invariant every done in pairs[..at] {
-      if not @has_one_station(done) and @is_steady_pair(done, steadiness) {
-        any pattern in found { pattern.pair == done }
-      }
-    }
-
-    found.append(@patterns_of(pair, steadiness))
-  }
-
-  prove every pair: Pair {
-    if logged_starts(@history_of(pair), steadiness.longest_dropout).size > 0 { pairs.has(pair) }
-  }
-
-  found
+  @find_patterns(steadiness)
 }
 
-fn Network.patterns_of(self, pair: Pair, steadiness: Steadiness) -> List<Pattern> {
-  claim every pattern: Pattern {
-    result.has(pattern) == (pattern.pair == pair and @has_pattern(pattern, steadiness))
-  }
-
-  claim if not @has_one_station(pair) { (result.size > 0) == @is_steady_pair(pair, steadiness) }
-
-  history = @observed.of_pair(pair)
-  proof same_entries_same_passes(history, @history_of(pair), steadiness.longest_dropout)
-  if @is_daily(pair) {
-    worst = @caps_of(pair, history) else return []
-    proof same_entries_same_series(history, @history_of(pair), worst.duration, steadiness)
-    live = live_series(history, worst.duration, steadiness)
-    patterns = live.map(one => one.pattern(pair))
-    prove every pattern in patterns { pattern.pair == pair and @has_pattern(pattern, steadiness) }
-    prove every pattern: Pattern {
-      if pattern.pair == pair and @has_pattern(pattern, steadiness) { patterns.has(pattern) }
-    }
-
-    return patterns
-  }
-
-  if find_pattern(history, steadiness) is some(pattern) { [pattern] } else { [] }
-}
-
-// Whether a pass of this pair is due to start at this time.
-pub spec fn Network.is_due(self, pair: Pair, start: Moment, options: Inference) -> Bool {
-  if @has_one_station(pair) {
-    worst_of(@ever_logged(pair)) is some(worst)
-      and is_on_daily_schedule(start, @history_of(pair), worst, options)
-  } else {
-    any pattern: Pattern {
-      pattern.pair == pair
-        and @has_pattern(pattern, options.steadiness)
-        and is_on_schedule(start, pattern, options.passes_ahead)
-    }
-  }
-}
-
-// Whether this is one of a pair's next passes, with nothing confirmed in its place.
-pub spec fn Network.predicts(self, predicted: Contact, options: Inference) -> Bool {
-  @is_due(predicted.pair, predicted.start, options)
-    and worst_of(@ever_logged(predicted.pair)) is some(worst)
-    and is_worst_case(predicted, @history_of(predicted.pair), worst)
-    and every promised in @confirmed_contacts() { not predicted.overlaps(promised) }
-}
-
-// Returns the next passes of every pattern, in the order they start. A pass that would overlap a
-// confirmed contact of its pair is left out, since the operator knows better. So are two passes of
-// a pair that would overlap each other.
+// Returns the predictions of every pattern, in the order they start. One that would overlap a
+// confirmed contact of its pair is left out, since the operator knows better. So are two of a pair
+// that would overlap each other.
 pub restricted fn Network.inferred_contacts(
   self,
   options: Inference = Inference {},
@@ -413,107 +297,7 @@ pub restricted fn Network.inferred_contacts(
   @infer(options)
 }
 
-// Both marked calls go through this. If one called the other, importers would have to grant that.
-fn Network.infer(self, options: Inference) -> List<Contact> {
-  claim every predicted: Contact { result.has(predicted) == @predicts(predicted, options) }
-  claim every predicted in result { is_within_history(predicted, @observed_contacts()) }
-  claim every predicted in result { is_no_better_than(predicted, @forgotten_contacts()) }
-  claim every predicted in result {
-    every promised in @confirmed_contacts() { not predicted.overlaps(promised) }
-  }
-
-  claim are_in_start_order(result) and are_apart(result)
-
-  var inferred = List<Contact>()
-  pairs = @observed.all_pairs()
-  for at, pair in pairs {
-    invariant every predicted: Contact {
-      inferred.has(predicted) == (pairs[..at].has(predicted.pair) and @predicts(predicted, options))
-    }
-
-    invariant are_apart(inferred)
-
-    inferred.append(@infer_pair(pair, options))
-  }
-
-  inferred.sort_by(predicted => predicted.start)
-  inferred
-}
-
-fn Network.infer_pair(self, pair: Pair, options: Inference) -> List<Contact> {
-  claim every predicted: Contact {
-    result.has(predicted) == (predicted.pair == pair and @predicts(predicted, options))
-  }
-
-  claim are_apart(result)
-
-  history = @observed.of_pair(pair)
-  worst = @caps_of(pair, history) else return []
-  proof same_entries_same_passes(history, @history_of(pair), options.steadiness.longest_dropout)
-  prove every predicted: Contact {
-    is_worst_case(predicted, history, worst) == is_worst_case(predicted, @history_of(pair), worst)
-  }
-
-  if @is_daily(pair) {
-    proof same_entries_same_schedule(history, @history_of(pair), worst, options)
-    return clear_of(daily_predictions(history, worst, options), @confirmed.of_pair(pair))
-  }
-
-  pattern = find_pattern(history, options.steadiness) else return []
-  prove @has_pattern(pattern, options.steadiness) and pattern.pair == pair
-  predictions = periodic_predictions(history, worst, pattern, options.passes_ahead)
-  clear_of(predictions, @confirmed.of_pair(pair))
-}
-
-// Patterns and predictions depend on nothing that a network doesn't list, so a rebuild loses none.
-pub proof fn same_lists_same_predictions(one: Network, other: Network) {
-  require one.observed_contacts() == other.observed_contacts()
-  require one.confirmed_contacts() == other.confirmed_contacts()
-  require one.ground_stations() == other.ground_stations()
-  require one.cap_records() == other.cap_records()
-  claim every steadiness: Steadiness {
-    every pattern: Pattern {
-      one.has_pattern(pattern, steadiness) == other.has_pattern(pattern, steadiness)
-    }
-  }
-
-  claim every options: Inference {
-    every predicted: Contact {
-      one.predicts(predicted, options) == other.predicts(predicted, options)
-    }
-  }
-
-  prove every pair: Pair {
-    worst_of(one.ever_logged(pair)) == worst_of(other.ever_logged(pair))
-  } by {
-    if worst_of(one.forgotten.of_pair(pair)) is some(worst) {
-      prove one.cap_records().has(record_of(pair, worst))
-    }
-
-    if worst_of(other.forgotten.of_pair(pair)) is some(worst) {
-      prove other.cap_records().has(record_of(pair, worst))
-    }
-
-    prove worst_of(one.forgotten.of_pair(pair)) == worst_of(other.forgotten.of_pair(pair))
-  }
-}
-
-// Whether each hop is on a confirmed contact, and says so.
-pub spec fn Network.is_confirmed(self, route: Route) -> Bool {
-  every leg in route.hops {
-    leg.basis == :confirmed and @confirmed_contacts().has(leg.contact)
-  }
-}
-
-// Whether each hop is on a confirmed contact or a predicted one, and says which.
-pub spec fn Network.is_expected(self, route: Route, options: Inference) -> Bool {
-  every leg in route.hops {
-    match leg.basis {
-      :confirmed => @confirmed_contacts().has(leg.contact)
-      :inferred => @predicts(leg.contact, options)
-    }
-  }
-}
+// --- Routes ---
 
 // Returns the route over confirmed contacts on which the bundle arrives soonest, or none if there
 // isn't one. It reserves nothing, so two bundles may be given the same part of a contact.
@@ -601,16 +385,4 @@ pub restricted fn Network.route_with_inferred(
   // This takes a second search, since the first keeps only the soonest hop over each contact, and
   // a later one that's reached without predictions may arrive in the end at the same moment.
   if @route(bundle) is some(sure) and sure.arrival <= soonest.arrival { sure } else { soonest }
-}
-
-// Contacts that are already over are left out, since a network keeps them all.
-fn candidates_for(bundle: Bundle, contacts: [Contact], basis: Basis) -> List<Candidate> {
-  claim every candidate in result { candidate.basis == basis and contacts.has(candidate.contact) }
-  claim every each in contacts {
-    if each.end > bundle.created {
-      any candidate in result { candidate.contact == each and candidate.basis == basis }
-    }
-  }
-
-  contacts.filter(each => each.end > bundle.created).map(each => Candidate { contact: each, basis })
 }

@@ -68,6 +68,18 @@ type Step { hop: Hop, previous: Size? }
 // A step that the search has yet to go on from.
 type Arrival { time: Moment, step: Size }
 
+// Contacts that are already over are left out, since a network keeps them all.
+pub fn candidates_for(bundle: Bundle, contacts: [Contact], basis: Basis) -> List<Candidate> {
+  claim every candidate in result { candidate.basis == basis and contacts.has(candidate.contact) }
+  claim every each in contacts {
+    if each.end > bundle.created {
+      any candidate in result { candidate.contact == each and candidate.basis == basis }
+    }
+  }
+
+  contacts.filter(each => each.end > bundle.created).map(each => Candidate { contact: each, basis })
+}
+
 pub fn earliest_route(candidates: [Candidate], storing: Set<Node>, bundle: Bundle) -> Route? {
   claim terminates
   claim if result is some(route) {
