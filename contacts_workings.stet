@@ -5,10 +5,19 @@ part of contacts
 import ./caps { caps_set_by, tightened }
 import ./clashes { clear_of }
 import ./daily { daily_predictions, same_entries_same_schedule }
+import ./inference { same_entries_same_worst_case }
 import ./pass { same_entries_same_passes }
 import ./periodic { periodic_predictions }
 import ./periods { find_pattern }
 import ./series { live_series, same_entries_same_series }
+
+// What a pair's patterns and predictions both come from. The history is its entries that are still
+// in the log.
+type Outlook { history: List<Contact>, rhythm: Rhythm }
+
+// How a pair's passes repeat. A daily pair's caps decide which of its series have lapsed. A
+// periodic pair's only matter to its predictions, so `patterns` doesn't pay to work them out.
+type Rhythm = periodic(Pattern) | daily(Caps)
 
 fn Network.find_patterns(self, steadiness: Steadiness) -> List<Pattern> {
   claim every pattern: Pattern { result.has(pattern) == @has_pattern(pattern, steadiness) }
@@ -48,22 +57,20 @@ fn Network.patterns_of(self, pair: Pair, steadiness: Steadiness) -> List<Pattern
 
   claim if not @has_one_station(pair) { (result.size > 0) == @is_steady_pair(pair, steadiness) }
 
-  history = @observed.of_pair(pair)
-  proof same_entries_same_passes(history, @history_of(pair), steadiness.longest_dropout)
-  if @is_daily(pair) {
-    worst = @caps_of(pair, history) else return []
-    proof same_entries_same_series(history, @history_of(pair), worst.duration, steadiness)
-    live = live_series(history, worst.duration, steadiness)
-    patterns = live.map(one => one.pattern(pair))
-    prove every pattern in patterns { pattern.pair == pair and @has_pattern(pattern, steadiness) }
-    prove every pattern: Pattern {
-      if pattern.pair == pair and @has_pattern(pattern, steadiness) { patterns.has(pattern) }
+  Outlook { history, rhythm } = @outlook_of(pair, steadiness) else return []
+  match rhythm {
+    :periodic(pattern) => [pattern]
+    :daily(caps) => {
+      proof same_entries_same_series(history, @history_of(pair), caps.duration, steadiness)
+      patterns = live_series(history, caps.duration, steadiness).map(one => one.pattern(pair))
+      prove every pattern in patterns { pattern.pair == pair and @has_pattern(pattern, steadiness) }
+      prove every pattern: Pattern {
+        if pattern.pair == pair and @has_pattern(pattern, steadiness) { patterns.has(pattern) }
+      }
+
+      patterns
     }
-
-    return patterns
   }
-
-  if find_pattern(history, steadiness) is some(pattern) { [pattern] } else { [] }
 }
 
 // Both marked calls go through this. If one called the other, importers would have to grant that.
@@ -100,22 +107,58 @@ fn Network.infer_pair(self, pair: Pair, options: Inference) -> List<Contact> {
 
   claim are_apart(result)
 
+  Outlook { history, rhythm } = @outlook_of(pair, options.steadiness) else return []
+  match rhythm {
+    :periodic(pattern) => {
+      caps = @caps_of(pair, history) else return []
+      proof same_entries_same_worst_case(history, @history_of(pair), caps)
+      prove every start: Moment {
+        @is_due(pair, start, options) == is_on_schedule(start, pattern, options.passes_ahead)
+      }
+
+      predictions = periodic_predictions(history, caps, pattern, options.passes_ahead)
+      clear_of(predictions, @confirmed.of_pair(pair))
+    }
+    :daily(caps) => {
+      proof same_entries_same_worst_case(history, @history_of(pair), caps)
+      proof same_entries_same_schedule(history, @history_of(pair), caps, options)
+      clear_of(daily_predictions(history, caps, options), @confirmed.of_pair(pair))
+    }
+  }
+}
+
+// Returns none if the pair can have no pattern.
+fn Network.outlook_of(self, pair: Pair, steadiness: Steadiness) -> Outlook? {
+  claim if result is some(outlook) {
+    (every seen in outlook.history { @history_of(pair).has(seen) })
+      and every seen in @history_of(pair) { outlook.history.has(seen) }
+  }
+
+  claim if result is none {
+    every pattern: Pattern {
+      pattern.pair != pair or not @has_pattern(pattern, steadiness)
+    }
+  }
+
+  claim if result?.rhythm is some(:daily(caps)) {
+    @has_one_station(pair) and caps == worst_of(@ever_logged(pair))
+  }
+
+  claim if result?.rhythm is some(:periodic(found)) {
+    not @has_one_station(pair) and every pattern: Pattern {
+      (pattern.pair == pair and @has_pattern(pattern, steadiness)) == (pattern == found)
+    }
+  }
+
   history = @observed.of_pair(pair)
-  worst = @caps_of(pair, history) else return []
-  proof same_entries_same_passes(history, @history_of(pair), options.steadiness.longest_dropout)
-  prove every predicted: Contact {
-    is_worst_case(predicted, history, worst) == is_worst_case(predicted, @history_of(pair), worst)
+  proof same_entries_same_passes(history, @history_of(pair), steadiness.longest_dropout)
+  rhythm = if @is_daily(pair) {
+    Rhythm.daily(try @caps_of(pair, history))
+  } else {
+    Rhythm.periodic(try find_pattern(history, steadiness))
   }
 
-  if @is_daily(pair) {
-    proof same_entries_same_schedule(history, @history_of(pair), worst, options)
-    return clear_of(daily_predictions(history, worst, options), @confirmed.of_pair(pair))
-  }
-
-  pattern = find_pattern(history, options.steadiness) else return []
-  prove @has_pattern(pattern, options.steadiness) and pattern.pair == pair
-  predictions = periodic_predictions(history, worst, pattern, options.passes_ahead)
-  clear_of(predictions, @confirmed.of_pair(pair))
+  Outlook { history, rhythm }
 }
 
 // Whether the pair has exactly one ground station, and so is predicted by daily series.

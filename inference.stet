@@ -62,3 +62,12 @@ pub spec fn is_within_history(predicted: Contact, log: [Contact]) -> Bool {
 pub spec fn is_worst_case(predicted: Contact, history: [Contact], caps: Caps) -> Bool {
   is_within_history(predicted, history) and amounts_of(predicted) == caps
 }
+
+// The order of a history doesn't matter, and nor do repeats.
+pub proof fn same_entries_same_worst_case(one: [Contact], other: [Contact], caps: Caps) {
+  require every seen in one { other.has(seen) }
+  require every seen in other { one.has(seen) }
+  claim every predicted: Contact {
+    is_worst_case(predicted, one, caps) == is_worst_case(predicted, other, caps)
+  }
+}
