@@ -5,6 +5,8 @@
 // where an earlier one can't. The first arrival at a storing node tries all of that node's
 // contacts, so a later one leads nowhere, and no route comes back to it.
 //
+// The terms and lemmas of its proof are in proofs/routing.stet.
+//
 // An importer with `must terminate` or `must not panic` proves these loops and guards again, and
 // can't do so from a `proved require` that calls ordinary code, even to subtract two Moments. So
 // the helpers require only simple facts, and their claims take the others as conditions.
@@ -80,6 +82,9 @@ pub fn candidates_for(bundle: Bundle, contacts: [Contact], basis: Basis) -> List
   contacts.filter(each => each.end > bundle.created).map(each => Candidate { contact: each, basis })
 }
 
+// Each round adds the steps that can follow the previous one, and then takes the queued step that
+// ends soonest. The first that it takes at the destination ends the route. Untried has the contacts
+// that each node has yet to send over.
 pub fn earliest_route(candidates: [Candidate], storing: Set<Node>, bundle: Bundle) -> Route? {
   claim terminates
   claim if result is some(route) {
@@ -101,7 +106,10 @@ pub fn earliest_route(candidates: [Candidate], storing: Set<Node>, bundle: Bundl
 
   var untried = departures(candidates), steps = List<Step>(), arrivals = Heap<Arrival>()
   var previous: Size? = none
+  spec var now = bundle.created
   loop {
+    invariant now == ready_after(previous, steps, bundle)
+
     // This is why the chain behind any step is a valid route, in whatever order they're explored.
     invariant are_sound(steps, candidates, storing, bundle)
 
@@ -111,57 +119,26 @@ pub fn earliest_route(candidates: [Candidate], storing: Set<Node>, bundle: Bundl
 
     // Time only moves forward, so a contact that has been tried can't do better if it's tried
     // again.
-    invariant is_queue(arrivals.items(), steps, ready_after(previous, steps, bundle))
-    invariant misses_nothing(
-      steps,
-      untried,
-      ready_after(previous, steps, bundle),
-      candidates,
-      bundle,
-    )
+    invariant is_queue(arrivals.items(), steps, now)
+    invariant misses_nothing(steps, untried, now, candidates, bundle)
 
     // The search has gone on from the source, and from each step that has left the queue.
-    invariant if previous is some(at) {
-      at < steps.size
-        and steps[at].hop.to != bundle.destination
-        and is_explored(none, steps, candidates, storing, bundle)
-    }
-
-    invariant every at in 0..steps.size {
-      previous == at
-        or is_queued(at, arrivals.items())
-        or is_settled(steps[at].hop, steps, candidates, storing, bundle)
-    }
+    invariant has_gone_on(previous, steps, arrivals.items(), candidates, storing, bundle)
 
     // Each round takes one arrival, and an arrival is only added by using up a departure.
     decreases arrivals.size + count_of(untried)
 
-    spec now = ready_after(previous, steps, bundle)
     known = steps.size
     add_steps(edit steps, edit untried, previous, candidates, storing, bundle)
-    prove every at in 0..known {
-      is_queued(at, arrivals.items())
-        or is_settled(steps[at].hop, steps, candidates, storing, bundle)
-    }
-
     queue_steps(edit arrivals, steps, known, proof_only(now))
-
-    // No route arrives before the soonest step that's queued, and there's none if no step is.
-    spec queued = arrivals.items()
-    prove every other: Route {
-      if is_possible(other, candidates, storing, bundle) {
-        any arrival in queued { arrival.time <= other.arrival }
-      }
-    } by {
-      passes_through_queue(other, queued, steps, now, candidates, storing, bundle)
-    }
-
+    proof no_route_beats_queue(arrivals.items(), steps, now, candidates, storing, bundle)
     next = try next_step(edit arrivals, steps, proof_only(now))
     if steps[next].hop.to == bundle.destination {
       return trace_back(steps, next, candidates, storing, bundle)
     }
 
     previous = next
+    spec now = steps[next].hop.end
   }
 }
 
@@ -260,78 +237,45 @@ fn add_steps(
   bundle: Bundle,
 ) {
   require if previous is some(at) { at < steps.size }
-  proved require lead_back(steps)
-  proved require leaves_each_once(steps, storing) and are_used_up(steps, untried, storing)
-  proved require are_latest_first(untried, candidates)
+  proved require is_orderly(steps, untried, candidates, storing)
 
   spec now = ready_after(previous, old steps, bundle)
   spec were_sound = are_sound(old steps, candidates, storing, bundle)
   spec missed_nothing = misses_nothing(old steps, old untried, now, candidates, bundle)
 
-  claim lead_back(steps)
+  claim is_orderly(steps, untried, candidates, storing)
+  claim only_adds_after(previous, now, old steps, steps)
+  claim steps.size + count_of(untried) <= old steps.size + count_of(old untried)
   claim if were_sound { are_sound(steps, candidates, storing, bundle) }
-  claim leaves_each_once(steps, storing) and are_used_up(steps, untried, storing)
-  claim steps.size >= old steps.size
-  claim (old steps).is_prefix_of(steps)
-  claim every at in old steps.size..steps.size { steps[at].hop.end >= now }
-  claim every at in old steps.size..steps.size { steps[at].previous == previous }
-  claim are_latest_first(untried, candidates)
   claim if missed_nothing { misses_nothing(steps, untried, now, candidates, bundle) }
   claim if were_sound and missed_nothing {
     is_explored(hop_of(previous, old steps), steps, candidates, storing, bundle)
   }
 
-  claim steps.size + count_of(untried) <= old steps.size + count_of(old untried)
-
   before: Hop? = if previous is some(at) { steps[at].hop } else { none }
   node = before?.to else bundle.source
   ready = before?.end else bundle.created
   edit waiting = untried.get(node) else return
-  spec first_size = waiting.size
   while waiting.last() is some(at) {
-    invariant lead_back(steps)
+    invariant only_adds_after(previous, ready, old steps, steps)
+    invariant is_leaving(node, old steps, old untried, steps, waiting, candidates, storing)
     invariant if were_sound { are_sound(steps, candidates, storing, bundle) }
-    invariant (old steps).is_prefix_of(steps)
-    invariant steps.size + waiting.size <= old steps.size + first_size
-    invariant every added in old steps.size..steps.size { steps[added].hop.end >= ready }
-    invariant every added in old steps.size..steps.size {
-      steps[added].previous == previous and steps[added].hop.from == node
-    }
-
-    invariant waiting.size <= first_size and leaves_each_once(steps, storing)
-    invariant is_latest_first(waiting, candidates)
     invariant if missed_nothing {
-      every hop: Hop {
-        if is_usable(hop, candidates, bundle) and hop.start >= ready and hop.from == node {
-          is_matched(hop, steps) or is_waiting(hop, waiting, candidates)
-        }
-      }
+      misses_nothing_at(node, steps, waiting, ready, candidates, bundle)
     }
 
+    spec steps_then = steps
+    spec waiting_then = waiting
+
+    // Contacts are tried in the order they start, so if this one is too late, the rest are too.
     Candidate { contact, basis } = candidate_at(candidates, at)
     if before is some(hop) and not may_relay(hop, max(ready, contact.start), storing) { break }
-    spec steps_before = steps
-    spec waiting_before = waiting
     _ = waiting.pop()
     if earliest_hop(contact, basis, node, ready, bundle.size) is some(hop) {
       steps.push(Step { hop, previous })
     }
 
-    proof matches_stay(steps_before, steps)
-    prove every hop: Hop {
-      if is_usable(hop, candidates, bundle)
-          and hop.start >= ready
-          and hop.from == node
-          and hop.contact == contact {
-        is_matched(hop, steps)
-      }
-    }
-
-    prove every hop: Hop {
-      if is_waiting(hop, waiting_before, candidates) {
-        hop.contact == contact or is_waiting(hop, waiting, candidates)
-      }
-    }
+    proof trying_misses_nothing(node, steps_then, steps, waiting_then, ready, candidates, bundle)
   }
 
   // Only this node's contacts were touched, so the storing nodes that were used up still are.
@@ -347,6 +291,7 @@ fn may_relay(received: Hop, start: Moment, storing: Set<Node>) -> Bool {
   start < received.contact.end or storing.has(received.to)
 }
 
+// Returns the route that ends with the last step, by following each step to the one before it.
 fn trace_back(
   steps: [Step],
   last: Size,
@@ -364,30 +309,13 @@ fn trace_back(
   claim terminates
   claim result.arrival == steps[last].hop.end
   claim if is_sound {
-    result.is_in_time_order(bundle, storing.keys()) and result.delivers(bundle)
-  }
-
-  claim if is_sound { result.never_returns_to(storing.keys()) }
-  claim if is_sound {
-    every hop in result.hops { is_offered(hop, candidates) }
+    is_possible(result, candidates, storing, bundle) and result.never_returns_to(storing.keys())
   }
 
   var hops: List<Hop> = [steps[last].hop], at = last
   while steps[at].previous is some(previous) {
-    invariant hops[0] == steps[last].hop and hops[hops.size - 1] == steps[at].hop
-    invariant if is_sound {
-      (every hop in hops { is_usable(hop, candidates, bundle) })
-        and every i in 1..hops.size { follows(hops[i - 1], hops[i], storing) }
-    }
-
-    invariant every hop in hops { hop.from != bundle.destination }
-    invariant every i in 0..hops.size - 1 { is_new_if_storing(hops[i].from, steps, at, storing) }
-    invariant every j in 0..hops.size {
-      every i in 0..j {
-        if storing.has(hops[i].from) { hops[i].from != hops[j].from }
-      }
-    }
-
+    invariant is_traced(hops, steps, last, at, storing, bundle)
+    invariant if is_sound { are_linked_backward(hops, candidates, storing, bundle) }
     decreases at
 
     hops.push(steps[previous].hop)

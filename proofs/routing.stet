@@ -80,6 +80,46 @@ spec fn are_latest_first(untried: Map<Node, List<Size>>, candidates: [Candidate]
   every _, waiting in untried { is_latest_first(waiting, candidates) }
 }
 
+// What add_steps needs and keeps, whether or not the steps are sound.
+spec fn is_orderly(
+  steps: [Step],
+  untried: Map<Node, List<Size>>,
+  candidates: [Candidate],
+  storing: Set<Node>,
+) -> Bool {
+  lead_back(steps)
+    and leaves_each_once(steps, storing)
+    and are_used_up(steps, untried, storing)
+    and are_latest_first(untried, candidates)
+}
+
+// The old steps stay, and each new one follows the previous step and doesn't end before now.
+spec fn only_adds_after(previous: Size?, now: Moment, before: [Step], after: [Step]) -> Bool {
+  after.size >= before.size and before.is_prefix_of(after) and every at in before.size..after.size {
+    after[at].previous == previous and after[at].hop.end >= now
+  }
+}
+
+// The search is partway through a node's contacts, and waiting has those that are left. Each new
+// step leaves that node, and has used one up.
+spec fn is_leaving(
+  node: Node,
+  first_steps: [Step],
+  first_untried: Map<Node, List<Size>>,
+  steps: [Step],
+  waiting: [Size],
+  candidates: [Candidate],
+  storing: Set<Node>,
+) -> Bool {
+  first_size = waiting_at(first_untried, node).size
+  lead_back(steps)
+    and leaves_each_once(steps, storing)
+    and is_latest_first(waiting, candidates)
+    and waiting.size <= first_size
+    and steps.size + waiting.size <= first_steps.size + first_size
+    and every at in first_steps.size..steps.size { steps[at].hop.from == node }
+}
+
 spec fn is_waiting(hop: Hop, waiting: [Size], candidates: [Candidate]) -> Bool {
   any at in waiting {
     at < candidates.size and candidates[at].contact == hop.contact
@@ -105,6 +145,22 @@ spec fn misses_nothing(
   every hop: Hop {
     if is_usable(hop, candidates, bundle) and hop.start >= now {
       is_matched(hop, steps) or is_waiting(hop, waiting_at(untried, hop.from), candidates)
+    }
+  }
+}
+
+// The same, for the hops that leave one node.
+spec fn misses_nothing_at(
+  node: Node,
+  steps: [Step],
+  waiting: [Size],
+  now: Moment,
+  candidates: [Candidate],
+  bundle: Bundle,
+) -> Bool {
+  every hop: Hop {
+    if is_usable(hop, candidates, bundle) and hop.start >= now and hop.from == node {
+      is_matched(hop, steps) or is_waiting(hop, waiting, candidates)
     }
   }
 }
@@ -145,6 +201,43 @@ proof fn matches_stay(before: [Step], after: [Step]) {
   }
 }
 
+// Once every hop over the last waiting contact is matched, that contact needn't wait any longer.
+proof fn trying_misses_nothing(
+  node: Node,
+  before: [Step],
+  after: [Step],
+  waiting: [Size],
+  now: Moment,
+  candidates: [Candidate],
+  bundle: Bundle,
+) {
+  require before.is_prefix_of(after) and waiting.size > 0
+  require waiting[waiting.size - 1] < candidates.size
+
+  spec tried = candidates[waiting[waiting.size - 1]].contact
+  spec rest = waiting[..waiting.size - 1]
+
+  require every hop: Hop {
+    if is_usable(hop, candidates, bundle)
+        and hop.start >= now
+        and hop.from == node
+        and hop.contact == tried {
+      is_matched(hop, after)
+    }
+  }
+
+  claim if misses_nothing_at(node, before, waiting, now, candidates, bundle) {
+    misses_nothing_at(node, after, rest, now, candidates, bundle)
+  }
+
+  matches_stay(before, after)
+  prove every hop: Hop {
+    if is_waiting(hop, waiting, candidates) {
+      hop.contact == tried or is_waiting(hop, rest, candidates)
+    }
+  }
+}
+
 // The arrivals are a heap of steps, none of which ends before now.
 spec fn is_queue(arrivals: [Arrival], steps: [Step], now: Moment) -> Bool {
   is_heap(arrivals, is_sooner) and every arrival in arrivals {
@@ -167,6 +260,49 @@ spec fn is_settled(
   bundle: Bundle,
 ) -> Bool {
   hop.to != bundle.destination and is_explored(hop, steps, candidates, storing, bundle)
+}
+
+// The search has gone on from the source and from each step that has left the queue, apart from the
+// previous one, which it's about to go on from.
+spec fn has_gone_on(
+  previous: Size?,
+  steps: [Step],
+  arrivals: [Arrival],
+  candidates: [Candidate],
+  storing: Set<Node>,
+  bundle: Bundle,
+) -> Bool {
+  has_left_source = previous is some(at)
+    and at < steps.size
+    and steps[at].hop.to != bundle.destination
+    and is_explored(none, steps, candidates, storing, bundle)
+
+  (previous is none or has_left_source) and every step in 0..steps.size {
+    previous == step
+      or is_queued(step, arrivals)
+      or is_settled(steps[step].hop, steps, candidates, storing, bundle)
+  }
+}
+
+// No route arrives before the soonest step that's queued, and there's none if no step is.
+proof fn no_route_beats_queue(
+  arrivals: [Arrival],
+  steps: [Step],
+  now: Moment,
+  candidates: [Candidate],
+  storing: Set<Node>,
+  bundle: Bundle,
+) {
+  require bundle.source != bundle.destination and is_queue(arrivals, steps, now)
+  require is_explored(none, steps, candidates, storing, bundle)
+  require has_gone_on(none, steps, arrivals, candidates, storing, bundle)
+  claim every route: Route {
+    if is_possible(route, candidates, storing, bundle) {
+      any arrival in arrivals { arrival.time <= route.arrival }
+    }
+  } by {
+    passes_through_queue(route, arrivals, steps, now, candidates, storing, bundle)
+  }
 }
 
 // Follow any route from its source. Each hop is matched by a step, until one of those is still
@@ -192,4 +328,38 @@ proof fn passes_through_queue(
     is_matched(route.hops[i], steps)
       or any arrival in arrivals { arrival.time <= route.hops[i].end }
   }
+}
+
+// The hops run backward from the last step to the one at this position. None leaves the
+// destination, and no two leave the same storing node.
+spec fn is_traced(
+  hops: [Hop],
+  steps: [Step],
+  last: Int,
+  at: Int,
+  storing: Set<Node>,
+  bundle: Bundle,
+) -> Bool {
+  hops.size > 0
+    and 0 <= at <= last < steps.size
+    and hops[0] == steps[last].hop
+    and hops[hops.size - 1] == steps[at].hop
+    and (every hop in hops { hop.from != bundle.destination })
+    and (every i in 0..hops.size - 1 { is_new_if_storing(hops[i].from, steps, at, storing) })
+    and every j in 0..hops.size {
+      every i in 0..j {
+        if storing.has(hops[i].from) { hops[i].from != hops[j].from }
+      }
+    }
+}
+
+// Every hop is usable, and follows the next in the list.
+spec fn are_linked_backward(
+  hops: [Hop],
+  candidates: [Candidate],
+  storing: Set<Node>,
+  bundle: Bundle,
+) -> Bool {
+  (every hop in hops { is_usable(hop, candidates, bundle) })
+    and every i in 1..hops.size { follows(hops[i - 1], hops[i], storing) }
 }
