@@ -3,7 +3,8 @@
 import ./contact { Contact, Volume }
 
 // A number of bytes and a length of time. A pair's caps are the smallest volume and the shortest
-// duration of its entries, which may be two different ones.
+// duration of its entries, which may be two different ones. The `where` saves functions from
+// requiring it, which could stop a strict importer's release. See RELEASING.md.
 pub data Caps { volume: Volume, duration: Duration } where duration > 0s
 
 // Returns the caps that one entry sets by itself.

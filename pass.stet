@@ -87,8 +87,8 @@ pub spec fn are_rising(times: [Moment]) -> Bool {
   }
 }
 
-// Each of these times once, from first to last. `sorted` is ordinary code, which a proof's list may
-// be too long for, and an importer's release would then refuse every claim that rests on this.
+// Each of these times once, from first to last. Calling `sorted` here would stop an importer's
+// release. See RELEASING.md.
 spec fn in_rising_order(times: [Moment]) -> [Moment] {
   claim are_rising(result)
   claim every time: Moment { result.has(time) == times.has(time) }

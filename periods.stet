@@ -162,6 +162,7 @@ proof fn mean_gap_is_longer_than_an_entry(
     seen.end - seen.start < (starts[last] - starts[first]) / (last - first)
   }
 
+  // Calling `min_by` here would stop an importer's release. See RELEASING.md.
   if worst_of(history) is some(worst) {
     spec least = worst.duration.micros() + 1
     prove every i in 1..starts.size { (starts[i] - starts[i - 1]).micros() >= least } by {

@@ -6,10 +6,6 @@
 // contacts, so a later one leads nowhere, and no route comes back to it.
 //
 // The terms and lemmas of its proof are in proofs/routing.stet.
-//
-// An importer with `must terminate` or `must not panic` proves these loops and guards again, and
-// can't do so from a `proved require` that calls ordinary code, even to subtract two Moments. So
-// the helpers require only simple facts, and their claims take the others as conditions.
 
 part proofs/routing
 
@@ -146,6 +142,8 @@ pub fn earliest_route(candidates: [Candidate], storing: Set<Node>, bundle: Bundl
 fn queue_steps(edit arrivals: Heap<Arrival>, steps: [Step], first: Size, now: ProofOnly<Moment>) {
   proved require first <= steps.size
   proved require every at in first..steps.size { steps[at].hop.end >= now }
+
+  // is_queue is a condition, and not required, for importers' sake. See RELEASING.md.
   claim if is_queue((old arrivals).items(), steps, now) { is_queue(arrivals.items(), steps, now) }
   claim arrivals.size == old arrivals.size + steps.size - first
   claim every at in 0..steps.size {
@@ -160,6 +158,8 @@ fn queue_steps(edit arrivals: Heap<Arrival>, steps: [Step], first: Size, now: Pr
 // Takes the queued step that ends soonest, and returns its position.
 fn next_step(edit arrivals: Heap<Arrival>, steps: [Step], now: ProofOnly<Moment>) -> Size? {
   claim (result is none) == (old arrivals.size == 0)
+
+  // is_queue is a condition, and not required, for importers' sake. See RELEASING.md.
   claim if is_queue((old arrivals).items(), steps, now) and result is some(next) {
     next < steps.size
       and arrivals.size == old arrivals.size - 1
@@ -240,6 +240,8 @@ fn add_steps(
   proved require is_orderly(steps, untried, candidates, storing)
 
   spec now = ready_after(previous, old steps, bundle)
+
+  // These are conditions of the claims, and not required, for importers' sake. See RELEASING.md.
   spec were_sound = are_sound(old steps, candidates, storing, bundle)
   spec missed_nothing = misses_nothing(old steps, old untried, now, candidates, bundle)
 
@@ -304,6 +306,7 @@ fn trace_back(
   proved require leaves_each_once(steps, storing)
   proved require every step in steps { step.hop.from != bundle.destination }
 
+  // This is a condition of the claims, and not required, for importers' sake. See RELEASING.md.
   spec is_sound = are_sound(steps, candidates, storing, bundle)
 
   claim terminates

@@ -82,6 +82,7 @@ pub spec fn Series.is_live(
 // Returns the steady series that haven't lapsed, earliest latest pass first. The history is one
 // pair's entries, in any order, and shortest is how long its predictions last.
 pub fn live_series(history: [Contact], shortest: Duration, steadiness: Steadiness) -> List<Series> {
+  // A `proved require` here would stop a strict importer's release. See RELEASING.md.
   require shortest > 0s
   claim every series: Series {
     result.has(series) == series.is_live(history, shortest, steadiness)
@@ -169,7 +170,7 @@ fn trace_series(middles: [Moment], forerunners: [Size?], latest: Size) -> List<M
     if forerunner is some(earlier) { earlier < later }
   }
 
-  // This isn't required, for the reason at the top of routing.stet.
+  // This is a condition of the claim, and not required, for importers' sake. See RELEASING.md.
   spec are_right = every later, forerunner in forerunners {
     is_forerunner_at(middles, forerunner, later)
   }
