@@ -5,7 +5,7 @@ test "a contact is the same whichever node is named first" {
   expect contact_between("sat", "ground", 5, 15).duration() == 10s
 }
 
-test "a pass that moved nothing is still a contact" {
+test "an entry that moved nothing is still a contact" {
   expect contact_between("ground", "sat", 0, 10, 0).volume == 0
 }
 

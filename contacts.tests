@@ -141,14 +141,14 @@ test "a looser steadiness predicts a pair that the default doesn't" {
   expect network.route_with_inferred(bundle, options)?.arrival == at_second(3160)
 }
 
-test "a bundle can take a predicted pass that's already under way" {
+test "a bundle can take a prediction that's already under way" {
   network = steady_network()
   expect network.route_with_inferred(bundle_to("sat", 4050))?.arrival == at_second(4060)
   expect network.route_with_inferred(bundle_to("sat", 4090))?.arrival == at_second(4100)
   expect network.route_with_inferred(bundle_to("sat", 4091))?.arrival == at_second(5010)
 }
 
-test "one poor pass keeps a larger bundle off every prediction" {
+test "one poor entry keeps a larger bundle off every prediction" {
   var network = steady_network()
   network.observe(contact_between("ground", "sat", -50_000, -49_900, 99))
   expect network.route_with_inferred(bundle_to("sat", 3500)) is none

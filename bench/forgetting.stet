@@ -5,7 +5,7 @@ import contacts { Bundle, CapRecord, Contact, Network }
 const orbit = 90m
 const day = 24h
 
-// Each pair's first pass is its worst.
+// Each pair's first entry is its worst.
 fn log_orbit(edit network: Network, pair_count: Int, n: Int) {
   start = Moment.epoch() + orbit * n
   for pair in 0..pair_count {
@@ -16,7 +16,7 @@ fn log_orbit(edit network: Network, pair_count: Int, n: Int) {
 fn expect_predictions(network: Network, count: Int) {
   predicted = network.inferred_contacts()
   if predicted.size != count { panic("the predictions are wrong") }
-  if predicted.any(next => next.volume != 1000) { panic("the worst pass still counts") }
+  if predicted.any(next => next.volume != 1000) { panic("the worst entry still counts") }
 }
 
 fn forget_all_but_four(pair_count: Int, orbit_count: Int, call_count: Int) {
@@ -24,7 +24,7 @@ fn forget_all_but_four(pair_count: Int, orbit_count: Int, call_count: Int) {
   for n in reverse 0..orbit_count { log_orbit(edit network, pair_count, n) }
 
   forgotten = network.forget_ended_by(Moment.epoch() + orbit * (orbit_count - 4))
-  if forgotten != pair_count * (orbit_count - 4) { panic("four passes of each pair remain") }
+  if forgotten != pair_count * (orbit_count - 4) { panic("four entries of each pair remain") }
 
   bundle = Bundle { source: "hub", destination: "n0", created: Moment.epoch(), size: 1 }
   for _ in 0..call_count {

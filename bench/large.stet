@@ -39,7 +39,7 @@ fn a_long_route() {
   if network.route(bundle)?.hops.size != hop_count { panic("the route follows the whole chain") }
 }
 
-// Every relay stores, and has to wait. A predicted pass gets to the first one sooner, but gains
+// Every relay stores, and has to wait. A prediction gets to the first one sooner, but gains
 // nothing in the end, so the marked call searches the whole chain twice.
 fn a_long_stored_route() {
   hop_count = 50_000

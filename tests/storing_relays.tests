@@ -11,12 +11,12 @@ fn half_an_hour_apart() -> List<Contact> {
   [contact_of("north", "sat", "10:00"), contact_of("sat", "south", "10:40")]
 }
 
-test "a relay that isn't declared can't wait between passes, though the ends store" {
+test "a relay that isn't declared can't wait between contacts, though the ends store" {
   network = network_of(confirmed: half_an_hour_apart(), storing: ["north", "south"][..each(0, 2)])
   expect network.route(bundle) is none and network.route_with_inferred(bundle) is none
 }
 
-test "a storing relay waits between passes, whenever it was declared" {
+test "a storing relay waits between contacts, whenever it was declared" {
   (is_before, is_after) = each((true, false), (false, true), (true, true))
   var network = Network()
   if is_before { network.declare_storing("sat") }
@@ -53,7 +53,7 @@ test "a storing relay waits where another would bounce the bundle" {
   expect sent_to(stored) == ["sat", "south"] and stored?.arrival == at("10:40") + 30s
 }
 
-test "a storing relay waits for a predicted pass, but only in the marked call" {
+test "a storing relay waits for a prediction, but only in the marked call" {
   log = contacts_at(["04:20", "05:55", "07:30", "09:05"], node: "south")
   network = network_of(log, confirmed: [contact(at("10:00"))], storing: ["sat"])
   expect network.route(bundle) is none
