@@ -36,7 +36,8 @@ Input:
 - A contact or a record is refused for the first of these that it has: an unnamed node, the same
   node twice, no length, a negative volume. Before those, a CSV row is refused for a start, an end
   or a number of bytes that can't be read, in that order.
-- A node may be declared before or after its contacts are added, or have none.
+- A node may be declared before or after its contacts are added, or have none. Only an empty name is
+  refused.
 
 Passes and predictions:
 - A pass runs from its first entry's start to its entries' last end, dropouts and all. A dropout

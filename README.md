@@ -1,11 +1,14 @@
 # contacts
 
-A Stet package for small delay-tolerant radio networks. It reads a log of past contacts, finds the
-pairs of nodes that meet with a steady period, predicts their next passes, and plans routes for
-bundles. Routes use only confirmed contacts, unless you make a call that's marked as weaker.
+This Stet package is for small delay-tolerant radio networks, such as ground stations and low
+satellites, whose operators log what they see but rarely get a full schedule. It reads that log,
+finds the pairs of nodes that meet with a steady period, predicts their next contacts, and plans
+routes for bundles. A route uses only contacts that an operator has confirmed, unless you make a
+call that's marked as weaker.
 
-## Using it
-Add it to your project with `stet add DIR dtn/contacts`, where DIR is this folder.
+## Planning a route
+Add the package to your project with `stet add DIR dtn/contacts`, where DIR is this folder. Then
+save this as src/main.stet, and run it with `stet run`.
 
 ```stet
 import dtn/contacts { Bundle, Network }
@@ -37,61 +40,47 @@ fn main() {
 }
 ```
 
-With `route_with_inferred` in place of `route`, the bundle takes a predicted pass and arrives at
-06:20:30. demo/main.stet is a longer example, with a crosslink. Build it with
-`stet build demo/main.stet -o tmp/demo`, and run tmp/demo.
+With `route_with_inferred` in place of `route`, the bundle takes a prediction and arrives at
+06:20:30. demo/main.stet is a longer example, and contacts.stet describes every call.
 
 | Call on a `Network` | What it does |
 |-|-|
-| `observe(contact)`, `observe_csv(text)` | Logs passes that were seen, in any order. Make a contact with `Contact(a, b, start, end, bytes)`. |
-| `confirm(contact)`, `confirm_csv(text)` | Records contacts that an operator has confirmed. |
-| `forget_ended_by(moment)` | Forgets each log entry that ended at or before the moment, and returns how many. It never fails. |
-| `cap_records()` | Lists a `CapRecord` for each pair that has had entries forgotten, with their smallest volume and shortest duration. Pairs come in the order they first got one. |
-| `add_cap_record(a, b, volume, duration)` | Gives a pair a record, which counts like a forgotten entry and never raises a cap. It refuses what `Contact` would. |
-| `declare_storing(name)` | Declares that a node stores bundles. It fails if the name is empty. |
-| `declare_ground_station(name)` | Declares that a node is a ground station. It fails if the name is empty. |
-| `observed_contacts()`, `confirmed_contacts()`, `storing_nodes()`, `ground_stations()` | Lists what was added, and hasn't been forgotten. |
-| `patterns(steadiness)` | Lists the steady pairs and their periods. A pair with one ground station has a pattern for each daily series. |
-| `route(bundle)` | Returns the route over confirmed contacts that arrives soonest, or none. |
-| `inferred_contacts(inference)` | **Marked.** Lists the predicted passes, in time order. |
-| `route_with_inferred(bundle, inference)` | **Marked.** Like `route`, over both kinds. Each hop's `basis` is `:confirmed` or `:inferred`. |
+| `observe`, `observe_csv` | Logs what was seen, in any order. |
+| `confirm`, `confirm_csv` | Records contacts that an operator has confirmed. |
+| `declare_storing` | Lets a node hold any bundle for any time. It affects only routes. |
+| `patterns` | Lists the steady pairs and their periods. |
+| `route` | Returns the route over confirmed contacts that arrives soonest, or none. |
+| `inferred_contacts` (marked) | Lists the predictions, in time order. |
+| `route_with_inferred` (marked) | Routes over both kinds. Each hop's `basis` says which it's on. |
 
-To ban both marked calls from your program, put this in its package.stet:
+A contact works in both directions, at a rate of its volume over its duration. In CSV, columns are
+found by name, others are ignored, and times are in RFC 3339. A bad row fails with its line and the
+reason. To ban the two marked calls from your program, and no others, put this in its package.stet:
 
     limits src/main.stet
       nobody may use other opt-outs
 
-A program that begins with `must terminate` or `must not panic` can be released, with one limit:
-`must not panic` refuses `observe_csv` and `confirm_csv`, so add contacts one by one under it.
+## How contacts are predicted
+An *entry* is one contact in the log. A pair's entries make one *pass* if they overlap, or have only
+short dropouts between them. Its *steady run* is the longest stretch of evenly spaced passes that
+ends at the latest one, and its period is the mean of that run's gaps, or of the latest 24. Its
+*predictions* go on from the last pass, a period apart. They have the pair's *caps*, which are the
+smallest volume and the shortest duration of any entry that was ever logged for it.
 
-**CSV.** Columns are found by name, and others are ignored. Times are in RFC 3339. A bad row fails
-with its line and the reason, and then nothing is added. **No cell may hold both a line break and as
-many commas as the header has between its columns, or more**, even if it's quoted properly, since
-that's how two stray quotes, such as ditto marks, hide a row. Other cells may have several lines,
-so a stray quote in the header itself can still, rarely, turn rows into column names.
-
-**Predictions.** A pair is steady if its latest passes are evenly spaced. Its predictions go on from
-the last one, with the smallest volume and the shortest duration ever logged for it. Its period is
-the mean of the steady run's latest 24 gaps, so that it keeps up with a decaying orbit. The options
-can be left out.
+`patterns` takes a `Steadiness`, and the marked calls take an `Inference`, which has one as its
+`steadiness`. You can leave them out.
 
 | Option | Default | Meaning |
 |-|-|-|
-| `Steadiness.min_passes` | 4 | How many of the latest passes have to be evenly spaced. It's at least 3. |
-| `Steadiness.tolerance_percent` | 2 | How much longer their longest gap may be than their shortest. |
-| `Steadiness.longest_dropout` | 10 s | The longest break in the log that's still inside one pass. It can't be negative. |
-| `Inference.steadiness` | the above | Which pairs are predicted. |
-| `Inference.passes_ahead` | 48 | How many periods after its last logged pass a pair is predicted for. It has no limit, and memory grows with it. |
-| `Inference.days_ahead` | 3 | The same for each daily series, in place of `passes_ahead`, if a pair has exactly one ground station. It may be 0. |
+| `Steadiness.min_passes` | 4 | How many passes a steady run needs, from 3 up. |
+| `Steadiness.tolerance_percent` | 2 | How much longer its longest gap may be than its shortest. |
+| `Steadiness.longest_dropout` | 10 s | The longest break that's still inside one pass, from 0 up. |
+| `Inference.passes_ahead` | 48 | How many periods ahead a pair is predicted. |
+| `Inference.days_ahead` | 3 | The same for a ground station's series, in place of `passes_ahead`. |
 
-**Dropouts.** An entry that starts no more than `longest_dropout` after its pair's pass so far has
-ended is part of that pass, for daily series too. That's the whole rule, so **a longer break still
-splits a pass**, which stops its pair's predictions or, if the breaks are regular, gives a false
-period. And real passes that are no further apart than the option are taken for one. Each entry
-still counts by itself for the caps and for forgetting, so a short piece shortens every prediction.
-
-**Ground stations.** A station sees a low satellite for a few orbits and then not for hours, so its
-passes have no single period. Declare it, and they're predicted from one day to the next:
+## Ground stations
+A station sees a low satellite for a few orbits and then not for hours, so its passes have no single
+period. If you declare it, they're predicted from one day to the next.
 
 ```stet
 import dtn/contacts { Inference, Network }
@@ -118,36 +107,19 @@ fn main() {
 }
 ```
 
-That applies to each pair with exactly one ground station. Each pass is linked to the one whose
+That applies to each pair with exactly one ground station. A pass's *forerunner* is the one whose
 middle is nearest to 23 h 45 min before its own, if that's within an hour, and those links make a
-*series*. A series is judged as another pair is, on the gaps between its middles, and its
-predictions are centred a whole number of periods after its latest middle. It has *lapsed*, and
-gives nothing, if its first prediction would start before the pair's last logged pass ends. Two
-predictions that would overlap are both left out. NOTES.md has the exact rules.
+*series*. A series gets its run and period from the middles of its passes, and its predictions are
+centred on the middles that are due. It has *lapsed*, and gives nothing, if its first prediction
+would start before the pair's last pass ends.
 
-**This needs several days of log**, four by default, and **one unlogged pass restarts its series**,
-which then needs as many days again. A ban on the marked calls doesn't stop you declaring a station,
-and declaring one doesn't make it store.
+## Forgetting, saving and rebuilding
+To keep just the last month of the log, call `network.forget_ended_by(now - 30 * 24h)` from time to
+time. Patterns then come from the entries that remain, and the caps of those that were forgotten
+stay in one record for each pair.
 
-**Forgetting.** To keep just the last month, call `network.forget_ended_by(now - 30 * 24h)` from
-time to time. Confirmed contacts and declarations stay, and a ban on the marked calls doesn't stop
-it. Patterns then come from the entries that remain, so keep enough of each pair's log, counting
-back from its latest pass. With the default options, that's:
-
-| Pair | For predictions to go on | For them not to move |
-|-|-|-|
-| With no ground station, or two | 4 passes | 25 passes |
-| With exactly one | 5 days | 26 days |
-
-For a larger `min_passes`, keep at least that many passes, or 25 hours for each of them if the pair
-has one ground station. A pair with too few left has no predictions until more are logged. With
-under 26 days, a series' period can change, so a series that had nearly lapsed may do so.
-**Forgetting a poor pass doesn't lift its cap**: a pair keeps its smallest volume and shortest
-duration even when all its entries are gone, in the record that `cap_records` lists.
-
-**Saving and rebuilding.** To survive a restart, save all five lists, and give them to a new network
-in the order they were listed. It then has the same patterns, predictions and routes. **Without the
-records, its predictions may promise too much.** A ban on the marked calls stops none of this.
+To survive a restart, save all five of a network's lists, and give them to a new one in the order
+they were listed. A record that you give counts like a forgotten entry.
 
 ```stet
 import dtn/contacts { Contact, Network, Node }
@@ -211,123 +183,95 @@ fn main() {
 }
 ```
 
-**To drop a wrong entry, a wrong record or a cancelled contact, rebuild without it.** A wrong entry
-that was already forgotten lives on in its pair's record, so drop that, or give a corrected one.
+## Limits
+**Predictions**
+- No prediction is sure to happen. Daily ones are mostly wrong for some orbits, and a pattern
+  doesn't show it. In one simulation, 340 of 582 overlapped no real pass for a satellite at 700 km
+  seen from 60° N, against 41 of 603 at 550 km from 52° N. Compare a few days' predictions with your
+  log first.
+- Declaring a ground station can end a steady pair's predictions. A pair that meets every 150
+  minutes has none once just one of its nodes is declared, since no pass then has a forerunner.
+- A missed or extra pass stops a pair's predictions until a new run is long enough. A series needs
+  four days of log by default, and as many again after one unlogged pass.
+- A break that's longer than `longest_dropout` splits a pass, which stops predictions or, if such
+  breaks are regular, gives a false period. Real passes that are no further apart are taken for one.
+- One poor entry caps its pair for good, even if it moved 0 bytes, is a short piece of a pass, or
+  has been forgotten.
 
-**Routes.** A contact works in both directions, at a rate of its volume over its duration. A bundle
-can wait at its source, but **a relay has to start sending before the contact that brought the
-bundle ends, unless you've declared that it stores**. After `network.declare_storing("sat")`, both
-route calls let sat hold any bundle for any time. That's no weaker a guarantee, so a ban on the
-marked calls doesn't stop it. A route reserves nothing, so two bundles may be given the same part of
-a contact. `route_with_inferred` uses predictions only if they arrive sooner than confirmed contacts
-alone would, even by a microsecond, and then it may not use the fewest.
-
-**Size.** An optimized build loads 230,000 passes, predicts and routes in about 0.2 s. Each
-marked call works through the whole log again, which is about 25 ms of that, and
-`route_with_inferred` searches twice if the first route that it finds has a prediction. In a
-development build, such as `stet run` makes, loading takes about 40 s, and four times as long for
-twice as many. So use `stet build` for a large log, and keep the logs in your tests small.
-Forgetting all but a month of those passes takes about 20 ms. After that, a network holds only the
-remaining entries and one small record for each pair that lost any.
-
-## What's proved
-These hold for any network, and for whatever options you pass. Passes come from the entries that are
-still in the log. A pair's entries are one pass just if they overlap, or are joined by breaks of no
-more than `longest_dropout`. A *steady run* is the longest stretch of evenly spaced passes that ends
-at the latest one.
-
-**Predictions for a pair with no ground station, or two**
-- `patterns` lists the pair if it's steady, and not otherwise. The pattern counts the passes in its
-  steady run. Its period is the mean of that run's latest 24 gaps, or of all its gaps if fewer.
-- The pair is predicted only if it's steady. Each prediction starts a whole number of periods, from
-  1 to `passes_ahead`, after the start of the pair's last pass.
-
-**Predictions for a pair with exactly one ground station**
-- `patterns` lists every steady series that hasn't lapsed, and no other. A series' run and period
-  are found as above, but from the middles of its passes.
-- The pair is predicted only from those series. Each prediction is centred a whole number of
-  periods, from 1 to `days_ahead`, after its series' latest middle. Two that would overlap are both
-  left out.
-
-**All predictions**
-- A prediction's volume is the smallest, and its duration the shortest, of any entry that this
-  network has logged for the pair, even a forgotten one, and of any record that it was given.
-- No prediction starts until all of its pair's passes that are still in the log have ended.
-- `inferred_contacts` lists every pass that keeps these rules and doesn't overlap a confirmed
-  contact of its pair, and nothing else. They're in time order, and no two of one pair overlap.
+**Forgetting and rebuilding**
+- Keep enough of each pair's log, counting back from its latest pass. For predictions to go on,
+  that's 4 passes, or 5 days with exactly one ground station. For them not to move, it's 25 passes
+  or 26 days, and with less, a series that had nearly lapsed may do so. For a larger `min_passes`,
+  keep that many passes, or 25 hours for each.
+- A network that's rebuilt without its records may promise too much.
+- The only way to drop a wrong entry, a wrong record or a cancelled contact is to rebuild without
+  it. A wrong entry that was forgotten lives on in its pair's record, so drop or correct that.
 
 **Routes**
-- Every hop that `route` returns is on a confirmed contact. So is every hop that
-  `route_with_inferred` labels as confirmed, and its other hops are on contacts that
-  `inferred_contacts` lists for the same options.
-- Every route is in time order. No hop starts before the bundle was created, and a relay that isn't
-  declared as storing starts sending before the contact that brought the bundle ends.
-- Every route leads from the source to the destination. No node sends the bundle before it has all
-  of it, and each hop fits in its contact's time and volume.
-- If any route keeps those rules, counting waits at storing nodes, the call returns one, and none of
-  them arrives sooner. For `route` that's among the routes over confirmed contacts, and for
-  `route_with_inferred`, over both kinds.
-- `route_with_inferred` uses a prediction only if every route over confirmed contacts alone arrives
-  later, or there's none.
-- No route comes back to a storing node that it has left.
+- A bundle can wait at its source, but a relay has to start sending before the contact that brought
+  the bundle ends, unless it's declared as storing. A ground station doesn't store by itself.
+- A route reserves nothing, so two bundles may be given the same part of a contact.
+- A route may not have the fewest hops. It may even leave a relay that doesn't store and come back,
+  to wait there for a later contact.
+- The marked call uses predictions for a gain of even a microsecond, and maybe not the fewest.
 
-**Calls**
-- `patterns`, `inferred_contacts`, `route`, `route_with_inferred` and `forget_ended_by` always end,
-  and never panic.
-- Adding contacts loses none, and observing never confirms one. A CSV text that fails adds nothing.
-- `storing_nodes` and `ground_stations` each list exactly the nodes that were declared so, once
-  each, in the order they were first declared. Only an empty name is refused.
-- A declaration changes no logged or confirmed contact, and no declaration of the other kind. Adding
-  contacts changes no declaration.
-- Declaring a ground station changes nothing that `route` returns. Nor does it add, remove or change
-  a pattern or a prediction of a pair without it.
-- Forgetting takes out of the log every entry that ended by the moment, and no other, and says how
-  many. The rest keep their order. If it says 0, it has changed nothing.
-- Forgetting changes no confirmed contact, no declaration and nothing that `route` returns.
+**CSV**
+- No cell may hold both a line break and as many commas as the header has between its columns, or
+  more, even if it's quoted properly. That's how two stray quotes, such as ditto marks, hide a row.
+- Within that limit, even a column's name may have a line break. So a stray quote in the header can
+  still, rarely, turn rows into column names with no warning.
+
+**Your program**
+- It can be released with `must terminate` or `must not panic`, but `must not panic` refuses the two
+  CSV calls. Under it, make each contact with `Contact(a, b, start, end, bytes)`.
+- Use `stet build` for a large log. That build loads 230,000 entries, predicts and routes in about
+  0.2 s. Under `stet run` or in a test, loading takes about 40 s, and four times as long for twice
+  as many.
+- Each marked call works through the whole log again. `passes_ahead` and `days_ahead` have no limit,
+  and memory grows with them.
+
+## What's proved
+These hold for any network and any options. The exact claims are on the calls in contacts.stet.
+
+- `patterns` lists every steady pair, or with one ground station every steady series that hasn't
+  lapsed, and nothing else. Passes, runs and periods are as described above.
+- `inferred_contacts` lists just the predictions that are due from those patterns, with their pair's
+  caps, in time order. It leaves out any that would start before the pair's last pass ends, or would
+  overlap a confirmed contact or another prediction of the pair.
+- `route` uses only confirmed contacts. `route_with_inferred` also uses those predictions, labels
+  each hop truly, and uses one only if confirmed contacts alone would arrive later, or not at all.
+- A route leads from the source to the destination, and no hop starts before the bundle was created.
+  Each hop fits in its contact's time and volume, no node sends the bundle before it has all of it,
+  and only a storing relay waits past the end of the contact that brought it.
+- If any such route exists, the call returns one, none arrives sooner, and it never comes back to a
+  storing node that it has left.
+- A contact or a declaration that's added goes in its own list and no other, and none is lost.
+  Declared nodes are listed once each, in the order they were first declared. A call that fails adds
+  nothing, even for the good rows of a CSV text.
+- Declaring a ground station changes nothing that `route` returns, and no pattern or prediction of a
+  pair without it.
+- Forgetting takes out just the entries that ended by the moment, says how many, and keeps the rest
+  in order. It changes no confirmed contact, no declaration and nothing that `route` returns.
 - `cap_records` lists one record for each pair that has had an entry forgotten or a record given,
-  and no other. It has the smallest volume and the shortest duration among those.
-- Giving a record changes no logged or confirmed contact and no declaration. Only an empty name, the
-  same node twice, a negative volume or no length is refused, and that changes nothing.
+  with the smallest volume and the shortest duration among those. Giving one changes no other list.
 - Two networks that list the same entries, records, confirmed contacts and ground stations have the
-  same patterns and predictions. That a rebuild gives those lists, and answers in the same order
-  and with the same routes, is only tested.
-
-**Where the proofs stop**
-- The proofs start from the contacts that were read. That a CSV text is read correctly, with no row
-  missed, is only tested.
-- The smallest volume and shortest duration are those that this `Network` has logged or been given.
-  One that you rebuild without `cap_records()` knows nothing of the forgotten entries.
-- Each route is judged alone, so two routes may need the same bytes of a contact.
-- A route may not have the fewest hops, or the fewest predictions if it needs any. It may even leave
-  a relay that doesn't store and come back over a longer contact, to wait there for a later one.
-- Nothing is proved of time or memory, and a huge `passes_ahead` or `days_ahead` can use up both.
-- No proof can say that a predicted pass will happen.
+  same patterns and predictions. Their order is only tested.
+- `patterns`, `inferred_contacts`, both route calls and `forget_ended_by` always end, and never
+  panic. Nothing is proved of their time or memory.
 
 ## What's only tested
-- That CSV rows are read correctly, that bad ones are refused, that stray quotes below the header
-  hide none, and that reading doesn't panic.
-- That the options' defaults are those in the table.
-- That `patterns` lists each pattern once, with pairs in the order of their first entries in the
-  log, and a pair's series earliest latest pass first.
-- That a bundle that's created at its destination gets a route with no hops.
-- That predictions keep up with a period that shrinks by 30 s over a year.
-- That an importer can release each example here, and a program that makes every call. Also that one
-  with `must terminate` or `must not panic` can be released, within the limit above. Most of that is
-  in slow/, whose scripts take over a minute each, and have to be run by hand.
-- That an importer's ban refuses both marked calls, and allows storing nodes, ground stations,
-  forgetting and records.
-- That a rebuilt network gives the same patterns, predictions and routes, and that `cap_records`
-  lists pairs in the order they first got a record.
-- That the amounts of log in the table under Forgetting are enough.
-- That most of a year's log is forgotten in seconds, and that the marked calls then don't work
-  through what was forgotten. That its memory is given back was only measured by hand.
-- That a year of passes can be handled in seconds. So can a route of 50,000 hops, and 200,000 each
-  of logged, confirmed and predicted contacts, with or without storing nodes. So can a year of 100
-  ground stations, and one station's 200,000 passes, spread over a year or crowded into one day.
-  So can rebuilding a network with 50,000 records.
+- CSV is read correctly, bad rows are refused, stray quotes below the header hide none, and reading
+  doesn't panic. The proofs start from the contacts that were read.
+- The options have those defaults, and a bundle that's created at its destination gets no hops.
+- `patterns` lists each pattern once, by its pair's first entry in the log. Predictions that start
+  together come in that order too, and records in the order that NOTES.md gives.
+- A rebuilt network gives the same answers in the same order, and the same routes.
+- Predictions keep up with a period that shrinks by 30 s over a year, and the amounts of log under
+  Limits are enough with the default options.
+- The examples here run as shown and can be released, as can a program with a `must` line, within
+  the limit above. The ban refuses both marked calls, and allows declaring, forgetting and records.
+- A year of log, 200,000 contacts of each kind or a route of 50,000 hops takes seconds at most, and
+  forgotten entries no longer slow the marked calls.
 
-Patterns, predictions and both kinds of route are also compared with slow models, in tests/.
-
-## What's checked at run time
-The CSV reader refuses a header that lacks a needed column, and a row that isn't as wide as the
-header. It relies on both when it looks up a cell, and would panic if either had been missed.
+Patterns, predictions and routes are also compared with slow models, in tests/. NOTES.md has the
+finer rules, and RELEASING.md has what to know before you change the package.
