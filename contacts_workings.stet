@@ -112,10 +112,6 @@ fn Network.infer_pair(self, pair: Pair, options: Inference) -> List<Contact> {
     :periodic(pattern) => {
       caps = @caps_of(pair, history) else return []
       proof same_entries_same_worst_case(history, @history_of(pair), caps)
-      prove every start: Moment {
-        @is_due(pair, start, options) == is_on_schedule(start, pattern, options.passes_ahead)
-      }
-
       predictions = periodic_predictions(history, caps, pattern, options.passes_ahead)
       clear_of(predictions, @confirmed.of_pair(pair))
     }
@@ -134,6 +130,7 @@ fn Network.outlook_of(self, pair: Pair, steadiness: Steadiness) -> Outlook? {
       and every seen in @history_of(pair) { outlook.history.has(seen) }
   }
 
+  claim if not @has_one_station(pair) { (result is not none) == @is_steady_pair(pair, steadiness) }
   claim if result is none {
     every pattern: Pattern {
       pattern.pair != pair or not @has_pattern(pattern, steadiness)

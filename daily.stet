@@ -38,9 +38,7 @@ pub fn daily_predictions(history: [Contact], caps: Caps, options: Inference) -> 
 
   dues.sort_by(due => due.start)
   prove every due: Due { dues.has(due) == due.is_predicted(history, caps, options) }
-  prove every due in dues { due.start >= limits.last_end } by {
-    prove due.start.micros() >= due.series.start_after(1, caps.duration)
-  }
+  prove every due in dues { due.start >= limits.last_end }
 
   lone_predictions(dues, limits)
 }
@@ -58,6 +56,8 @@ fn dues_of(series: Series, duration: Duration, days_ahead: Size) -> List<Due> {
   var dues = List<Due>(), micros = series.last_middle.micros() - duration.micros() / 2
   for done in 0..days_ahead {
     invariant micros == series.start_after(done, duration)
+
+    // This is why the sum can't overflow, however many days are asked for.
     invariant done == 0 or first_moment.micros() <= micros <= last_moment.micros()
 
     micros += series.run.period.micros()

@@ -229,13 +229,6 @@ proof fn trying_misses_nothing(
   claim if misses_nothing_at(node, before, waiting, now, candidates, bundle) {
     misses_nothing_at(node, after, rest, now, candidates, bundle)
   }
-
-  matches_stay(before, after)
-  prove every hop: Hop {
-    if is_waiting(hop, waiting, candidates) {
-      hop.contact == tried or is_waiting(hop, rest, candidates)
-    }
-  }
 }
 
 // The arrivals are a heap of steps, none of which ends before now.
